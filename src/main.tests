@@ -14,9 +14,11 @@ fn send(player: Str, line: Str) -> Text { write_bytes(player, "{line}\n", 1s).by
 
 test "players share one window, and a mistake doesn't close the connection" {
   with_server(() => {
-    expect send("ann", "add polariser b2") == "Sorry: I don't know that command.\n"
-    expect send("ann", "ADD polarizer B2-c3\r") == "You added #1 polarizer b2-c3\n"
-    expect send("bo", "disks") == "#1 polarizer b2-c3\n"
+    expect send("ann", "dance") == "Sorry: I don't know that command.\n"
+    expect send("ann", "ADD polarizer B2-c3\r") == "You added #1 polarizer b2-c3 angle 0\n"
+    _ = send("bo", "add crystal 6 c2 gear -1/2 angle -45")
+    expect send("cy", "disks")
+      == "#1 polarizer b2-c3 angle 0\n#2 crystal 6 c2 angle 315 gear -1/2\n"
   })
 }
 

@@ -1,22 +1,57 @@
 // Reads the lines that players type.
-import ./disks { Disk }
+import ./disks { Disk, Material, Thickness, max_thickness }
 import ./panes { Area }
+import ./turning { Angle, Gear, degrees_per_step, max_gear_beats, max_gear_steps }
 
 pub type Command = disks | add(Disk)
 
 // A line that isn't a command, and what to tell the player. The advice never quotes the line.
 pub data BadLine { advice: Text }
 
+fn refuse(advice: Str) -> never { fail BadLine { advice } }
+
 pub fn parse(line: Str) -> Command {
   lowered = line.lower_ascii()
-  match lowered.words().list() {
+  words = lowered.words().list()
+  match words {
     ["disks"] => :disks
-    ["add", "polarizer", area] => :add(Disk { material: :polarizer, area: parse_area(area) })
-    else => fail BadLine { advice: "I don't know that command." }
+    ["add", "polarizer", area, ..] => parse_add(:polarizer, area, words[3..])
+    ["add", "crystal", thickness, area, ..] =>
+      parse_add(:crystal(parse_thickness(thickness)), area, words[4..])
+    ["add", ..] => refuse("Try `add polarizer c2` or `add crystal 6 c2 angle 45`.")
+    else => refuse("I don't know that command.")
   }
 }
 
+fn parse_add(material: Material, area: Str, settings: [Str]) -> Command {
+  var disk = Disk { material, area: parse_area(area) }
+  for pair in settings.chunks(2) {
+    match pair {
+      ["angle", value] => disk.start = parse_angle(value)
+      ["gear", value] => disk.gear = parse_gear(value)
+      else => refuse("The settings are `angle 45` and `gear +1`.")
+    }
+  }
+
+  :add(disk)
+}
+
 fn parse_area(word: Str) -> Area {
-  panes.parse_area(word)
-    else fail BadLine { advice: "Name a pane from a1 to f4, or a block such as b2-c3." }
+  panes.parse_area(word) else refuse("Name a pane from a1 to f4, or a block such as b2-c3.")
+}
+
+fn parse_thickness(word: Str) -> Thickness {
+  if word.to_int() is some(number) and Thickness.of(number) is some(thickness) { return thickness }
+  refuse("A crystal's thickness is from 1 to {max_thickness}, as in `add crystal 6 c2`.")
+}
+
+fn parse_angle(word: Str) -> Angle {
+  turning.parse_angle(word) else refuse("An angle is a multiple of {degrees_per_step} degrees.")
+}
+
+fn parse_gear(word: Str) -> Gear {
+  turning.parse_gear(word) else refuse(
+    "A gear is up to {max_gear_steps} steps either way, once in 1 to {max_gear_beats} beats, "
+      + "such as +2 or -1/3."
+  )
 }

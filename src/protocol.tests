@@ -1,0 +1,26 @@
+test "the words that describe a disk add it again" (disk: Disk) {
+  :add(added) = parse("add {disk.describe()}") else panic("that isn't an add")
+  gear = if disk.gear.steps == 0 { turning.still } else { disk.gear }
+  expect added == Disk { ..disk, gear }
+}
+
+test "a bad disk is refused" {
+  line = each(
+    "add",
+    "add polarizer",
+    "add polarizer g1",
+    "add crystal c2",
+    "add crystal 0 c2",
+    "add crystal 13 c2",
+    "add polarizer c2 angle",
+    "add polarizer c2 angle 10",
+    "add polarizer c2 angle 99999999999999999990",
+    "add polarizer c2 gear 7",
+    "add polarizer c2 spin 1",
+  )
+  expect parse(line) fails BadLine { .. }
+}
+
+test "no line makes the parser panic" (line: Text) {
+  _ = parse(line) catch _ { return }
+}
