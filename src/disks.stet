@@ -1,6 +1,6 @@
 // One disk: what it's made of, where it is, and how it turns.
 import ./panes { Area }
-import ./turning { Angle, Gear }
+import ./turning { Angle, Beat, Gear }
 
 pub const max_thickness = 12
 
@@ -9,6 +9,8 @@ pub type Material = polarizer | crystal(Thickness)
 
 // `start` is the disk's angle at beat 0.
 pub data Disk { material: Material, area: Area, start: Angle = 0, gear: Gear = turning.still }
+
+pub fn Disk.angle_at(self, beat: Beat) -> Angle { @gear.angle_at(@start, beat) }
 
 pub fn Material.label(self) -> Text {
   match self {
