@@ -2,20 +2,18 @@
 import error
 import server/rules
 import ./protocol { Command }
+import ./stage
 import ./state { database }
+import ./views
 import ./window { Layer, Refusal, Window, max_layers }
 
 // Returns the reply, which is whole lines.
 pub fn run(command: Command) -> Text {
   match command {
-    :disks => list_disks(database.state().window)
+    :look => views.frame(database.state().window, stage.current_beat())
+    :disks => views.disk_list(database.state().window)
     :add(disk) => change("added", window => window.add(disk))
   }
-}
-
-fn list_disks(window: Window) -> Text {
-  if window.layers.is_empty() { return "The window has no disks.\n" }
-  window.layers.map(layer => "#{layer.id} {layer.disk.describe()}\n").join("")
 }
 
 fn change(verb: Str, apply: pure fn(edit Window) -> Layer fails Refusal uses nothing) -> Text {
@@ -30,7 +28,7 @@ fn change(verb: Str, apply: pure fn(edit Window) -> Layer fails Refusal uses not
     }
   }
 
-  "You {verb} #{layer.id} {layer.disk.describe()}\n"
+  "You {verb} {layer.describe()}\n"
 }
 
 fn explain(refusal: Refusal) -> Text {

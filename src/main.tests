@@ -1,7 +1,9 @@
 // These tests run the real main on a simulated network, disk and clock, so a wait takes no time and
 // a race can be repeated.
 import tasks
-import server/scenarios { checkpoint, power_loss, send_sigterm, set_disk_fault, start, write_bytes }
+import server/scenarios {
+  checkpoint, power_loss, send_sigterm, set_disk_fault, start, wait, write_bytes,
+}
 
 with scenarios
 
@@ -19,6 +21,27 @@ test "players share one window, and a mistake doesn't close the connection" {
     _ = send("bo", "add crystal 6 c2 gear -1/2 angle -45")
     expect send("cy", "disks")
       == "#1 polarizer b2-c3 angle 0\n#2 crystal 6 c2 angle 315 gear -1/2\n"
+  })
+}
+
+test "a dark layer that turns makes a black pane shine" {
+  with_server(() => {
+    _ = send("ann", "add polarizer b2-c2")
+    _ = send("ann", "add polarizer c2 gear +1")
+    _ = send("ann", "add polarizer b2-c3 angle 90")
+    expect send("ann", "look") == """
+      Beat 0
+           a       b       c       d       e       f
+        1  white   white   white   white   white   white
+        2  white   black   black   white   white   white
+        3  white   white   white   white   white   white
+        4  white   white   white   white   white   white
+
+      """
+
+    wait(3s)
+    frame = send("ann", "look")
+    expect frame.contains("Beat 3\n") and frame.contains("2  white   black   gray    white")
   })
 }
 

@@ -3,7 +3,7 @@ import ./disks { Disk, Material, Thickness, max_thickness }
 import ./panes { Area }
 import ./turning { Angle, Gear, degrees_per_step, max_gear_beats, max_gear_steps }
 
-pub type Command = disks | add(Disk)
+pub type Command = look | disks | add(Disk)
 
 // A line that isn't a command, and what to tell the player. The advice never quotes the line.
 pub data BadLine { advice: Text }
@@ -14,6 +14,7 @@ pub fn parse(line: Str) -> Command {
   lowered = line.lower_ascii()
   words = lowered.words().list()
   match words {
+    ["look"] => :look
     ["disks"] => :disks
     ["add", "polarizer", area, ..] => parse_add(:polarizer, area, words[3..])
     ["add", "crystal", thickness, area, ..] =>

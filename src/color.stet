@@ -1,0 +1,82 @@
+// How the light that leaves a pane looks, and what its color is called.
+import ./beams { Beam }
+import ./light { Power, full_power }
+
+pub type Color = black | gray | white | red | orange | yellow | green | cyan | blue | purple | pink
+
+pub type Level = Int where 0 <= it <= 255
+
+// A color as a screen shows it. Names go by this too, so that they match what a player sees.
+pub data Shade { red: Level, green: Level, blue: Level }
+
+const black_below = 32
+const white_from = 200
+const min_saturation_percent = 35
+
+// The first polarizer takes half of the light, so this curve brightens what's left, as an eye does.
+fn level(power: Power) -> Level {
+  claim if power == 0 { result == 0 }
+
+  lost = (full_power - power) / 1000
+  255 - 255 * lost * lost * lost / 1_000_000_000
+}
+
+pub fn shade_of(beam: Beam) -> Shade {
+  Shade { red: level(beam.red.power), green: level(beam.green.power), blue: level(beam.blue.power) }
+}
+
+pub fn color_of(beam: Beam) -> Color {
+  claim if beam.is_dark() { result == :black }
+
+  shade_of(beam).color()
+}
+
+pub fn Shade.color(self) -> Color {
+  high = max(@red, max(@green, @blue))
+  spread = high - min(@red, min(@green, @blue))
+  if high < black_below { return :black }
+  if 100 * spread < min_saturation_percent * high {
+    return if high >= white_from { :white } else { :gray }
+  }
+
+  hue = if high == @red {
+    60 * (@green - @blue) / spread
+  } else if high == @green {
+    120 + 60 * (@blue - @red) / spread
+  } else {
+    240 + 60 * (@red - @green) / spread
+  }
+
+  color_at(hue.floor_mod(360))
+}
+
+type Hue = Int where 0 <= it < 360
+
+table color_at(hue: Hue) -> Color {
+  15..=47   => :orange
+  48..=71   => :yellow
+  72..=159  => :green
+  160..=194 => :cyan
+  195..=254 => :blue
+  255..=284 => :purple
+  285..=339 => :pink
+  else      => :red
+}
+
+test "familiar shades have their usual names" {
+  (red, green, blue, name) = each(
+    (31, 0, 20, "black"),
+    (84, 84, 84, "gray"),
+    (223, 215, 190, "white"),
+    (200, 0, 10, "red"),
+    (200, 10, 0, "red"),
+    (255, 128, 0, "orange"),
+    (200, 200, 0, "yellow"),
+    (0, 60, 0, "green"),
+    (0, 200, 200, "cyan"),
+    (0, 0, 255, "blue"),
+    (100, 0, 200, "purple"),
+    (255, 105, 180, "pink"),
+  )
+  expect Shade { red, green, blue }.color().name == name
+}
