@@ -12,7 +12,10 @@ pub fn run(command: Command) -> Text {
   match command {
     :look => views.frame(database.state().window, stage.current_beat())
     :disks => views.disk_list(database.state().window)
-    :add(disk) => change("added", window => window.add(disk))
+    :add(disk, place) => change("added", window => window.add(disk, place))
+    :set(id, settings) => change("set", window => window.adjust(id, settings))
+    :move(id, place) => change("moved", window => window.move(id, place))
+    :remove(id) => change("removed", window => window.remove(id))
   }
 }
 
@@ -34,5 +37,8 @@ fn change(verb: Str, apply: pure fn(edit Window) -> Layer fails Refusal uses not
 fn explain(refusal: Refusal) -> Text {
   match refusal {
     :pane_full(pane) => "{pane.name()} already has {max_layers} layers. Remove one first."
+    :no_such_disk(id) => "There's no disk #{id}."
+    :beside_itself => "A disk can't go before or after itself."
+    :not_a_crystal => "Only a crystal has a thickness."
   }
 }

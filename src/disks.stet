@@ -10,6 +10,19 @@ pub type Material = polarizer | crystal(Thickness)
 // `start` is the disk's angle at beat 0.
 pub data Disk { material: Material, area: Area, start: Angle = 0, gear: Gear = turning.still }
 
+pub type Setting = angle(Angle) | gear(Gear) | thickness(Thickness) | panes(Area)
+
+// Returns none if that would give a polarizer a thickness.
+pub fn Disk.adjusted(self, setting: Setting) -> Disk? {
+  match setting {
+    :angle(start) => Disk { ..self, start }
+    :gear(gear) => Disk { ..self, gear }
+    :panes(area) => Disk { ..self, area }
+    :thickness(_) if @material is :polarizer => none
+    :thickness(thickness) => Disk { ..self, material: :crystal(thickness) }
+  }
+}
+
 pub fn Disk.angle_at(self, beat: Beat) -> Angle { @gear.angle_at(@start, beat) }
 
 pub fn Material.label(self) -> Text {

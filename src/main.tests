@@ -45,6 +45,26 @@ test "a dark layer that turns makes a black pane shine" {
   })
 }
 
+test "anyone can set, move and remove a disk" {
+  with_server(() => {
+    _ = send("ann", "add polarizer b2")
+    _ = send("ann", "add polarizer b2 angle 90")
+    _ = send("ann", "add crystal 1 b2 before 2")
+    expect send("bo", "set #3 thickness 6 angle 45 panes b2-c2 gear 0")
+      == "You set #3 crystal 6 b2-c2 angle 45\n"
+    expect send("bo", "look").contains("2  white   blue    white")
+
+    expect send("bo", "move 3 after 2") == "You moved #3 crystal 6 b2-c2 angle 45\n"
+    expect send("bo", "look").contains("2  white   black   white")
+
+    expect send("bo", "remove 2") == "You removed #2 polarizer b2 angle 90\n"
+    expect send("bo", "remove 2") == "Sorry: There's no disk #2.\n"
+    expect send("bo", "move 1 after 1") == "Sorry: A disk can't go before or after itself.\n"
+    expect send("bo", "set 1 angle 30 thickness 2") == "Sorry: Only a crystal has a thickness.\n"
+    expect send("bo", "disks") == "#1 polarizer b2 angle 0\n#3 crystal 6 b2-c2 angle 45\n"
+  })
+}
+
 test "a web page can't make a visitor's browser change the window" {
   with_server(() => {
     for path in ["/", "/".repeat(5000)] {

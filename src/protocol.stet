@@ -1,9 +1,16 @@
 // Reads the lines that players type.
-import ./disks { Disk, Material, Thickness, max_thickness }
+import ./disks { Disk, Material, Setting, Thickness, max_thickness }
 import ./panes { Area }
 import ./turning { Angle, Gear, degrees_per_step, max_gear_beats, max_gear_steps }
+import ./window { Place }
 
-pub type Command = look | disks | add(Disk)
+pub type Command =
+  | look
+  | disks
+  | add(Disk, Place)
+  | set(id: Int, settings: List<Setting>)
+  | move(id: Int, place: Place)
+  | remove(id: Int)
 
 // A line that isn't a command, and what to tell the player. The advice never quotes the line.
 pub data BadLine { advice: Text }
@@ -20,21 +27,49 @@ pub fn parse(line: Str) -> Command {
     ["add", "crystal", thickness, area, ..] =>
       parse_add(:crystal(parse_thickness(thickness)), area, words[4..])
     ["add", ..] => refuse("Try `add polarizer c2` or `add crystal 6 c2 angle 45`.")
+    ["set", id, _, ..] => :set(parse_id(id), parse_settings(words[2..]))
+    ["set", ..] => refuse("Try `set 3 gear +1`.")
+    ["move", id, "before", other] => :move(parse_id(id), :before(parse_id(other)))
+    ["move", id, "after", other] => :move(parse_id(id), :after(parse_id(other)))
+    ["move", ..] => refuse("Try `move 3 before 2` or `move 3 after 1`.")
+    ["remove", id] => :remove(parse_id(id))
+    ["remove", ..] => refuse("Try `remove 3`.")
     else => refuse("I don't know that command.")
   }
 }
 
 fn parse_add(material: Material, area: Str, settings: [Str]) -> Command {
-  var disk = Disk { material, area: parse_area(area) }
+  var disk = Disk { material, area: parse_area(area) }, place = Place.last
   for pair in settings.chunks(2) {
     match pair {
       ["angle", value] => disk.start = parse_angle(value)
       ["gear", value] => disk.gear = parse_gear(value)
-      else => refuse("The settings are `angle 45` and `gear +1`.")
+      ["before", id] => place = :before(parse_id(id))
+      ["after", id] => place = :after(parse_id(id))
+      else => refuse("A new disk can have `angle 45`, `gear +1`, and `before 2` or `after 1`.")
     }
   }
 
-  :add(disk)
+  :add(disk, place)
+}
+
+fn parse_settings(words: [Str]) -> List<Setting> {
+  var settings = List<Setting>()
+  for pair in words.chunks(2) {
+    settings.push(match pair {
+      ["angle", value] => :angle(parse_angle(value))
+      ["gear", value] => :gear(parse_gear(value))
+      ["thickness", value] => :thickness(parse_thickness(value))
+      ["panes", value] => :panes(parse_area(value))
+      else => refuse("You can set `angle 45`, `gear +1`, `thickness 6` and `panes b2-c3`.")
+    })
+  }
+
+  settings
+}
+
+fn parse_id(word: Str) -> Int {
+  word.trim_prefix("#").to_int() else refuse("Call a disk by its number, which `disks` shows.")
 }
 
 fn parse_area(word: Str) -> Area {

@@ -1,10 +1,10 @@
 test "the words that describe a disk add it again" (disk: Disk) {
-  :add(added) = parse("add {disk.describe()}") else panic("that isn't an add")
+  :add(added, :last) = parse("add {disk.describe()}") else panic("that isn't an add")
   gear = if disk.gear.steps == 0 { turning.still } else { disk.gear }
   expect added == Disk { ..disk, gear }
 }
 
-test "a bad disk is refused" {
+test "a bad change is refused" {
   line = each(
     "add",
     "add polarizer",
@@ -17,6 +17,13 @@ test "a bad disk is refused" {
     "add polarizer c2 angle 99999999999999999990",
     "add polarizer c2 gear 7",
     "add polarizer c2 spin 1",
+    "add polarizer c2 before",
+    "set 1",
+    "set 1 angle",
+    "set one angle 45",
+    "set 1 thickness 13",
+    "move 1 beside 2",
+    "remove",
   )
   expect parse(line) fails BadLine { .. }
 }

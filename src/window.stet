@@ -2,7 +2,7 @@
 import server/store
 import ./beams { Beam }
 import ./color { color_of }
-import ./disks { Disk }
+import ./disks { Disk, Setting }
 import ./panes { Pane }
 import ./turning { Beat, cycle }
 
@@ -18,7 +18,10 @@ pub type Window { pub readonly layers: List<Layer> = [], next_id: Int = 1 }
 
 pub Window is store.Row
 
-pub type Refusal = pane_full(Pane)
+// Where a disk goes on the light's way, beside the disk with some id or after all of them.
+pub type Place = before(Int) | after(Int) | last
+
+pub type Refusal = pane_full(Pane) | no_such_disk(Int) | beside_itself | not_a_crystal
 
 pub fn Window.new() -> Window { Window {} }
 
@@ -47,17 +50,67 @@ pub proof fn an_untouched_window_repeats(window: Window, pane: Pane, beat: Beat,
   beams.light_repeats(window.disks_at(pane), beat, later)
 }
 
-// Adds a disk after all the others.
-pub fn Window.add(edit self, disk: Disk) -> Layer {
-  // A disk that's refused changes nothing.
+// ## Changes
+// Each returns the layer that it changed, and one that's refused changes nothing.
+
+pub fn Window.add(edit self, disk: Disk, place: Place = :last) -> Layer {
   claim if fails { self == old self }
 
-  for pane in panes.all {
-    if disk.area.covers(pane) and @stack(pane).size >= max_layers { fail Refusal.pane_full(pane) }
-  }
-
   layer = Layer { id: @next_id, disk }
-  @layers.push(layer)
+  @rearrange(inserted(@layers, layer, place))
   @next_id += 1
   layer
+}
+
+pub fn Window.adjust(edit self, id: Int, settings: [Setting]) -> Layer {
+  claim if fails { self == old self }
+
+  at = position(@layers, id)
+  var layers = @layers
+  for setting in settings {
+    layers[at].disk = layers[at].disk.adjusted(setting) else fail Refusal.not_a_crystal
+  }
+
+  @rearrange(layers)
+  @layers[at]
+}
+
+pub fn Window.move(edit self, id: Int, place: Place) -> Layer {
+  claim if fails { self == old self }
+
+  var others = @layers
+  layer = others.remove(position(@layers, id))
+  if place == :before(id) or place == :after(id) { fail Refusal.beside_itself }
+  @rearrange(inserted(others, layer, place))
+  layer
+}
+
+pub fn Window.remove(edit self, id: Int) -> Layer {
+  claim if fails { self == old self }
+
+  @layers.remove(position(@layers, id))
+}
+
+fn Window.rearrange(edit self, take layers: List<Layer>) {
+  for pane in panes.all {
+    count = layers.count(layer => layer.disk.area.covers(pane))
+    if count > max_layers { fail Refusal.pane_full(pane) }
+  }
+
+  @layers = layers
+}
+
+fn position(layers: [Layer], id: Int) -> Size {
+  layers.find_where(layer => layer.id == id) else fail Refusal.no_such_disk(id)
+}
+
+fn inserted(take layers: List<Layer>, layer: Layer, place: Place) -> List<Layer> {
+  at = match place {
+    :before(id) => position(layers, id)
+    :after(id) => position(layers, id) + 1
+    :last => layers.size
+  }
+
+  layers.insert(at, layer)
+  layers
 }
