@@ -1,6 +1,8 @@
 // How the light that leaves a pane looks, and what its color is called.
 import ./beams { Beam }
+import ./disks { Disk }
 import ./light { Power, full_power }
+import ./turning { cycle }
 
 pub type Color = black | gray | white | red | orange | yellow | green | cyan | blue | purple | pink
 
@@ -29,6 +31,11 @@ pub fn color_of(beam: Beam) -> Color {
   claim if beam.is_dark() { result == :black }
 
   shade_of(beam).color()
+}
+
+// The stack's color at each beat of a cycle.
+pub fn film_of(stack: [Disk]) -> List<Color> {
+  List.filled_by(cycle, beat => color_of(beams.shine(stack, beat)))
 }
 
 pub fn Shade.color(self) -> Color {

@@ -12,6 +12,9 @@ pub fn run(command: Command) -> Text {
   match command {
     :look => views.frame(database.state().window, stage.current_beat())
     :disks => views.disk_list(database.state().window)
+    :trace(pane, beat) =>
+      views.light_trace(database.state().window, pane, beat else stage.current_beat())
+    :film(pane) => views.film(database.state().window, pane)
     :add(disk, place) => change("added", window => window.add(disk, place))
     :set(id, settings) => change("set", window => window.adjust(id, settings))
     :move(id, place) => change("moved", window => window.move(id, place))

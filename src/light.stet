@@ -59,6 +59,25 @@ fn Ray.measured_along(self, axis: Angle) -> Ray {
   Ray { ..self, axis, along, diagonal }
 }
 
+// ## Describing a ray
+
+// The figure that a ray's vibration draws. A line and an oval have a slant, from 0 to 179 degrees.
+pub type Vibration = dark | mixed | line(Int) | oval(Int) | circle
+
+// This is approximate, and only for players to read.
+pub fn Ray.vibration(self) -> Vibration {
+  if @power < full_power / 10_000 { return :dark }
+  if @along == 0 and @diagonal == 0 and @circling == 0 { return :mixed }
+
+  roundness_percent = 100 * @circling.abs() / @power
+  if roundness_percent >= 98 { return :circle }
+
+  from_axis = (F64(@diagonal).atan2(F64(@along)).to_degrees() / 2.0).round()
+  offset = from_axis.to_int(-90, 90) else panic("atan2 is within half a turn")
+  slant = (turning.degrees(@axis) + offset).floor_mod(180)
+  if roundness_percent < 5 { :line(slant) } else { :oval(slant) }
+}
+
 // ## Rotating in whole numbers
 
 const unit = 1_000_000

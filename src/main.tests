@@ -65,6 +65,18 @@ test "anyone can set, move and remove a disk" {
   })
 }
 
+test "a trace of a later cycle is the same, and a film needs no waiting" {
+  with_server(() => {
+    _ = send("ann", "add polarizer b2 gear +1")
+    _ = send("ann", "add polarizer b2 angle 90")
+    expect send("ann", "trace b2 at 290")
+      == send("ann", "trace b2 at 2").replace("beat 2", "beat 290")
+    expect send("ann", "trace b2").starts_with("b2 at beat 0,")
+    expect send("ann", "trace b2 at -1").starts_with("Sorry:")
+    expect send("ann", "film b2").starts_with("b2 repeats every 12 beats\n")
+  })
+}
+
 test "a web page can't make a visitor's browser change the window" {
   with_server(() => {
     for path in ["/", "/".repeat(5000)] {

@@ -1,12 +1,14 @@
 // Reads the lines that players type.
 import ./disks { Disk, Material, Setting, Thickness, max_thickness }
-import ./panes { Area }
-import ./turning { Angle, Gear, degrees_per_step, max_gear_beats, max_gear_steps }
+import ./panes { Area, Pane }
+import ./turning { Angle, Beat, Gear, degrees_per_step, max_gear_beats, max_gear_steps }
 import ./window { Place }
 
 pub type Command =
   | look
   | disks
+  | trace(Pane, Beat?)
+  | film(Pane)
   | add(Disk, Place)
   | set(id: Int, settings: List<Setting>)
   | move(id: Int, place: Place)
@@ -23,6 +25,11 @@ pub fn parse(line: Str) -> Command {
   match words {
     ["look"] => :look
     ["disks"] => :disks
+    ["trace", pane] => :trace(parse_pane(pane), none)
+    ["trace", pane, "at", beat] => :trace(parse_pane(pane), parse_beat(beat))
+    ["trace", ..] => refuse("Try `trace c2` or `trace c2 at 5`.")
+    ["film", pane] => :film(parse_pane(pane))
+    ["film", ..] => refuse("Try `film c2`.")
     ["add", "polarizer", area, ..] => parse_add(:polarizer, area, words[3..])
     ["add", "crystal", thickness, area, ..] =>
       parse_add(:crystal(parse_thickness(thickness)), area, words[4..])
@@ -70,6 +77,15 @@ fn parse_settings(words: [Str]) -> List<Setting> {
 
 fn parse_id(word: Str) -> Int {
   word.trim_prefix("#").to_int() else refuse("Call a disk by its number, which `disks` shows.")
+}
+
+fn parse_beat(word: Str) -> Beat {
+  if word.to_int() is some(number) and Beat.of(number) is some(beat) { return beat }
+  refuse("A beat is a whole number, from 0 on.")
+}
+
+fn parse_pane(word: Str) -> Pane {
+  panes.parse_pane(word) else refuse("Name a pane from a1 to f4.")
 }
 
 fn parse_area(word: Str) -> Area {

@@ -1,10 +1,15 @@
 // Draws the window as text. Each view is whole lines.
-import ./color { color_of }
+import ./beams { Beam }
+import ./color { Color, color_of, film_of }
+import ./light { Ray, full_power }
 import ./panes { Pane }
-import ./turning { Beat }
+import ./turning { Beat, cycle, degrees }
 import ./window { Window }
 
 const cell_width = 8
+const film_width = 6
+const layer_width = 25
+const ray_width = 15
 
 // Every pane's color at one beat.
 pub fn frame(window: Window, beat: Beat) -> Text {
@@ -29,4 +34,65 @@ fn row_line(label: Str, cells: [Text]) -> Text {
 pub fn disk_list(window: Window) -> Text {
   if window.layers.is_empty() { return "The window has no disks.\n" }
   window.layers.map(layer => "{layer.describe()}\n").join("")
+}
+
+// ## One pane
+
+// The light after each of a pane's layers.
+pub fn light_trace(window: Window, pane: Pane, beat: Beat) -> Text {
+  path = beams.follow(window.disks_at(pane), beat)
+  var text = "{pane.name()} at beat {beat}, from the sun to your eye\n"
+  text.add(trace_line("", [" red", " green", " blue"], "looks"))
+  text.add(beam_line("sunlight", path[0]))
+  for at, layer in window.stack(pane) {
+    label = "#{layer.id} {layer.disk.material.label()} at {degrees(layer.disk.angle_at(beat))}"
+    text.add(beam_line(label, path[at + 1]))
+  }
+
+  text
+}
+
+fn beam_line(label: Str, beam: Beam) -> Text {
+  trace_line(label, [beam.red, beam.green, beam.blue].map(describe_ray), color_of(beam).name)
+}
+
+fn trace_line(label: Str, rays: [Text], look: Str) -> Text {
+  "{label.pad_end(layer_width)}{rays.map(ray => ray.pad_end(ray_width)).join("")}{look}\n"
+}
+
+fn describe_ray(ray: Ray) -> Text {
+  percent = "{(100 * ray.power + full_power / 2) / full_power}%"
+  vibration = match ray.vibration() {
+    :dark => ""
+    :mixed => "mixed"
+    :line(slant) => "line {slant}"
+    :oval(slant) => "oval {slant}"
+    :circle => "circle"
+  }
+
+  "{percent.pad_start(4)} {vibration}"
+}
+
+// A pane's colors from beat 0 until they repeat.
+pub fn film(window: Window, pane: Pane) -> Text {
+  colors = film_of(window.disks_at(pane))
+  length = shortest_repeat(colors)
+  if length == 1 { return "{pane.name()} is always {colors[0].name}\n" }
+
+  var text = "{pane.name()} repeats every {length} beats\n"
+  for first in 0..length by film_width {
+    names = colors[first..min(first + film_width, length)].map(each => "{each.name}")
+    text.add(row_line("{first}", names))
+  }
+
+  text
+}
+
+// `colors` is a whole cycle.
+fn shortest_repeat(colors: [Color]) -> Size {
+  for length in 1..cycle {
+    if cycle % length == 0 and colors[length..] == colors[..cycle - length] { return length }
+  }
+
+  cycle
 }

@@ -1,0 +1,42 @@
+import ./protocol
+
+const c2 = Pane { column: 2, row: 1 }
+
+fn window_of(disks: [Str]) -> Window {
+  var window = Window()
+  for words in disks {
+    :add(disk, place) = protocol.parse("add {words}") else panic("that isn't a disk")
+    _ = window.add(disk, place)
+  }
+
+  window
+}
+
+test "a trace shows how a crystal treats each color" {
+  window =
+    window_of(["polarizer c2", "crystal 6 c2 gear +1", "polarizer a1", "polarizer c2 angle 90"])
+  expect light_trace(window, c2, 3) == """
+    c2 at beat 3, from the sun to your eye
+                              red            green          blue          looks
+    sunlight                 100% mixed     100% mixed     100% mixed     white
+    #1 polarizer at 0         50% line 0     50% line 0     50% line 0    white
+    #2 crystal 6 at 45        50% line 0     50% circle     50% line 90   white
+    #4 polarizer at 90         0%            25% line 90    50% line 90   blue
+
+    """
+
+  // Half a wave of delay mirrors the vibration in the crystal's axis.
+  expect light_trace(window, c2, 1).contains("50% line 0     50% oval 15    50% line 30 ")
+}
+
+test "a film stops where its colors repeat" {
+  expect film(window_of([]), c2) == "c2 is always white\n"
+
+  window = window_of(["polarizer c2", "crystal 4 c2 angle 45", "polarizer c2 gear +3/2"])
+  expect film(window, c2) == """
+    c2 repeats every 8 beats
+      0  cyan    cyan    gray    gray    orange  orange
+      6  gray    gray
+
+    """
+}
