@@ -1,28 +1,45 @@
 // Carries out players' commands. A change gets its reply only once it's safely on disk.
 import error
+import server/rate
 import server/rules
+import ./player { Player }
 import ./protocol { Command }
 import ./stage
 import ./state { database }
 import ./views
 import ./window { Layer, Refusal, Window, max_layers }
 
+// Each change is written to disk and told to everyone, so one address can't make them without end.
+const change_pace = rate.Rate { name: "changes", n: 10, per: 1s, burst: 500 }
+
 // Returns the reply, which is whole lines.
-pub fn run(command: Command) -> Text {
+pub fn run(edit player: Player, command: Command) -> Text {
   match command {
     :look => views.frame(database.state().window, stage.current_beat())
     :disks => views.disk_list(database.state().window)
     :trace(pane, beat) =>
       views.light_trace(database.state().window, pane, beat else stage.current_beat())
     :film(pane) => views.film(database.state().window, pane)
-    :add(disk, place) => change("added", window => window.add(disk, place))
-    :set(id, settings) => change("set", window => window.adjust(id, settings))
-    :move(id, place) => change("moved", window => window.move(id, place))
-    :remove(id) => change("removed", window => window.remove(id))
+    :add(disk, place) => change(player, "added", window => window.add(disk, place))
+    :set(id, settings) => change(player, "set", window => window.adjust(id, settings))
+    :move(id, place) => change(player, "moved", window => window.move(id, place))
+    :remove(id) => change(player, "removed", window => window.remove(id))
+    :name(name) => {
+      player.name = name
+      "You are {name}.\n"
+    }
   }
 }
 
-fn change(verb: Str, apply: pure fn(edit Window) -> Layer fails Refusal uses nothing) -> Text {
+fn change(
+  player: Player,
+  verb: Str,
+  apply: pure fn(edit Window) -> Layer fails Refusal uses nothing,
+) -> Text {
+  if not rate.spend(change_pace, "{player.address}", 1) {
+    return "Sorry: That's too many changes at once. Wait a moment.\n"
+  }
+
   layer = database.change(rules.no_caller(), (state, _) => apply(edit state.window)) catch e {
     match e {
       Refusal(refusal) => return "Sorry: {explain(refusal)}\n"
@@ -34,6 +51,7 @@ fn change(verb: Str, apply: pure fn(edit Window) -> Layer fails Refusal uses not
     }
   }
 
+  stage.announce("{player.title()} {verb} {layer.describe()}", author: player.id)
   "You {verb} {layer.describe()}\n"
 }
 

@@ -14,6 +14,8 @@ fn with_server(scenario: fn()) {
 // Sends a line on the player's connection, which stays open, and returns what arrives.
 fn send(player: Str, line: Str) -> Text { write_bytes(player, "{line}\n", 1s).bytes().utf8_lossy() }
 
+fn receive(player: Str) -> Text { write_bytes(player, "", 100ms).bytes().utf8_lossy() }
+
 test "players share one window, and a mistake doesn't close the connection" {
   with_server(() => {
     expect send("ann", "dance") == "Sorry: I don't know that command.\n"
@@ -74,6 +76,28 @@ test "a trace of a later cycle is the same, and a film needs no waiting" {
     expect send("ann", "trace b2").starts_with("b2 at beat 0,")
     expect send("ann", "trace b2 at -1").starts_with("Sorry:")
     expect send("ann", "film b2").starts_with("b2 repeats every 12 beats\n")
+  })
+}
+
+test "the others hear of each change once, by its author's name" {
+  with_server(() => {
+    expect send("ann", "name Ann") == "You are ann.\n"
+    expect send("bo", "name \u{1b}[2J").starts_with("Sorry: A name is")
+    _ = send("ann", "add polarizer b2\nremove 99")
+    expect receive("bo") == "* ann added #1 polarizer b2 angle 0\n"
+    _ = send("bo", "name bo\nremove 1")
+    expect receive("ann") == "* bo removed #1 polarizer b2 angle 0\n"
+    expect receive("bo") == ""
+  })
+}
+
+test "a flood of changes is refused, and the next can be made a moment later" {
+  with_server(() => {
+    _ = send("ann", "add polarizer b2")
+    replies = send("ann", "set 1 angle 15\n".repeat(600).trim_end())
+    expect replies.count("You set") >= 499 and replies.contains("too many changes")
+    wait(1s)
+    expect send("ann", "set 1 angle 30").contains("You set")
   })
 }
 

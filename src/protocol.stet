@@ -1,6 +1,7 @@
 // Reads the lines that players type.
 import ./disks { Disk, Material, Setting, Thickness, max_thickness }
 import ./panes { Area, Pane }
+import ./player { Name, max_name_size }
 import ./turning { Angle, Beat, Gear, degrees_per_step, max_gear_beats, max_gear_steps }
 import ./window { Place }
 
@@ -13,6 +14,7 @@ pub type Command =
   | set(id: Int, settings: List<Setting>)
   | move(id: Int, place: Place)
   | remove(id: Int)
+  | name(Name)
 
 // A line that isn't a command, and what to tell the player. The advice never quotes the line.
 pub data BadLine { advice: Text }
@@ -41,6 +43,8 @@ pub fn parse(line: Str) -> Command {
     ["move", ..] => refuse("Try `move 3 before 2` or `move 3 after 1`.")
     ["remove", id] => :remove(parse_id(id))
     ["remove", ..] => refuse("Try `remove 3`.")
+    ["name", word] if Name.of(word) is some(name) => :name(name)
+    ["name", ..] => refuse("A name is up to {max_name_size} letters and digits, as in `name ann`.")
     else => refuse("I don't know that command.")
   }
 }

@@ -1,9 +1,12 @@
-// Handles one connection: it reads each line, parses it, and sends the reply.
+// Handles one connection: it replies to each line, and sends news in between.
 import net
+import shared_state
 import tasks
 import server/listener
 import ./commands
+import ./player { Player }
 import ./protocol
+import ./stage { Live }
 
 const max_line_size = 256
 
@@ -17,19 +20,33 @@ pub const options: listener.Options = listener.Options {
 }
 
 pub fn handle_connection(edit connection: listener.Connection) {
+  var player = stage.admit(connection.source())
   loop {
+    connection.send(take_updates(edit player))
     connection.mark_idle()  // A shutdown doesn't wait for a connection that is between requests.
-    line = connection.read_line(max_line_size).utf8_lossy()
+    line =
+      connection.read_line_or(max_line_size, stage.changed, () => has_updates(player)) else continue
 
     // People type these lines, so a mistake doesn't close the connection. The listener itself
     // closes one that a browser was tricked into making.
-    command = protocol.parse(line) catch e {
+    command = protocol.parse(line.utf8_lossy()) catch e {
       connection.send("Sorry: {e.advice}\n")
       continue
     }
 
-    connection.send(commands.run(command))
+    connection.send(commands.run(edit player, command))
   }
+}
+
+fn has_updates(player: Player) -> Bool {
+  shared_state.read(Live, now => now.notice_count > player.next_notice)
+}
+
+// Returns what the player should be sent without asking, and counts it as sent.
+fn take_updates(edit player: Player) -> Text {
+  (news, notice_count) = shared_state.read(Live, now => (now.news_for(player), now.notice_count))
+  player.next_notice = notice_count
+  news
 }
 
 // The listener calls this whenever a connection ends, unless handle_connection returned normally.

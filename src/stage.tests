@@ -1,0 +1,11 @@
+test "a player who falls far behind is told so, and gets the latest news" {
+  var stage = Stage {}, tx = Tx.for_test()
+  for number in 0..201 {
+    stage.post(edit tx, Notice { text: "{number}", author: none })
+  }
+
+  late = stage.news_for(Player { id: 1, address: 0, next_notice: 0 })
+  just_in_time = stage.news_for(Player { id: 1, address: 0, next_notice: 1 })
+  expect late == "* You missed some news.\n{just_in_time}"
+  expect just_in_time == List.filled_by(200, at => "* {at + 1}\n").join("")
+}
