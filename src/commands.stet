@@ -20,6 +20,8 @@ pub fn run(edit player: Player, command: Command) -> Text {
     :trace(pane, beat) =>
       views.light_trace(database.state().window, pane, beat else stage.current_beat())
     :film(pane) => views.film(database.state().window, pane)
+    :challenge => views.challenge(stage.current_round())
+    :hint => views.hint(stage.current_round().challenge)
     :add(disk, place) => change(player, "added", window => window.add(disk, place))
     :set(id, settings) => change(player, "set", window => window.adjust(id, settings))
     :move(id, place) => change(player, "moved", window => window.move(id, place))

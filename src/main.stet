@@ -7,6 +7,8 @@ import system
 import tasks
 import server/listener
 import server/saved_state
+import ./clockwork
+import ./round { Round }
 import ./stage { Live }
 import ./state { database }
 import ./talk
@@ -24,7 +26,7 @@ fn serve(address: net.Address) {
     port => Console.line("listening on {address.line_with_port(port)}"),
     connection => talk.handle_connection(edit connection),
     talk.send_goodbye,
-    background: stage.keep_time,
+    background: clockwork.run,
   )
   if not has_listened { tasks.quit(1) }
 }
@@ -35,7 +37,9 @@ fn main() {
   system.private_file_modes()  // so that this machine's other users can't read what it saves
   options = cli.read<Options>("window")
   folder: Path = options.data?.path() else "data"
-  with saved_state.Store = database.open_in(folder, saved_state.Options {}), Live = stage.new() {
-    database.upkeep().run(() => serve(options.listen))
+  with saved_state.Store = database.open_in(folder, saved_state.Options {}) {
+    with Live = stage.new(Round(database.state().challenge)) {
+      database.upkeep().run(() => serve(options.listen))
+    }
   }
 }

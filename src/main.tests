@@ -156,3 +156,63 @@ test "a shutdown doesn't wait for an idle player" {
     expect elapsed_ms < 1000
   })
 }
+
+// ## Challenges
+
+const first_answer = "add polarizer c2\nadd polarizer c2 gear +1\nadd polarizer c2 angle 90"
+
+test "everyone hears when a challenge is met, and it stays met after a power failure" {
+  with_server(() => {
+    expect send("bo", "challenge").starts_with("Challenge 1: make c2 show black > gray\n")
+    expect send("bo", "hint").ends_with("  polarizer c2 angle 0 gear ?\n  polarizer c2 angle 90\n")
+    _ = send("ann", first_answer)
+    wait(1s)
+    expect send("bo", "challenge").contains("show [black] > gray\n")
+
+    wait(1m)
+    expect receive("bo") == """
+      * Challenge 1 is met! c2 showed black > gray
+      * Challenge 2: make d2 show black > blue
+
+      """
+
+    power_loss()
+    start([])
+    expect send("cy", "challenge").contains("Challenge 2:")
+  })
+}
+
+test "colors that are set by hand, or shown in another pane, don't meet a challenge" {
+  with_server(() => {
+    _ = send("ann", "{first_answer}\nset 2 gear 0 angle 0")
+    _ = send("ann", first_answer.replace("c2", "b2"))
+    wait(2s)
+    expect send("ann", "challenge").contains("[black] > gray")
+    _ = send("ann", "set 2 angle 45")
+    wait(1m)
+    expect send("ann", "film c2") == "c2 is always gray\n"
+    expect send("ann", "challenge").starts_with("Challenge 1: make c2 show black > gray\n")
+  })
+}
+
+test "a challenge that's met while the disk is full is announced once it's saved" {
+  with_server(() => {
+    _ = send("ann", first_answer)
+    set_disk_fault(:full)
+    wait(20s)
+    expect receive("ann") == ""
+
+    set_disk_fault(:ok)
+    wait(20s)
+    expect receive("ann").count("is met!") == 1
+  })
+}
+
+test "whatever fails, a challenge that's met counts just once" {
+  with_server(() => {
+    _ = send("ann", first_answer)
+    simulate(() => wait(3s))
+    wait(30s)
+    expect send("bo", "challenge").contains("Challenge 2:")
+  })
+}

@@ -10,6 +10,8 @@ pub type Command =
   | disks
   | trace(Pane, Beat?)
   | film(Pane)
+  | challenge
+  | hint
   | add(Disk, Place)
   | set(id: Int, settings: List<Setting>)
   | move(id: Int, place: Place)
@@ -32,6 +34,8 @@ pub fn parse(line: Str) -> Command {
     ["trace", ..] => refuse("Try `trace c2` or `trace c2 at 5`.")
     ["film", pane] => :film(parse_pane(pane))
     ["film", ..] => refuse("Try `film c2`.")
+    ["challenge"] => :challenge
+    ["hint"] => :hint
     ["add", "polarizer", area, ..] => parse_add(:polarizer, area, words[3..])
     ["add", "crystal", thickness, area, ..] =>
       parse_add(:crystal(parse_thickness(thickness)), area, words[4..])

@@ -2,9 +2,10 @@
 import shared_state { Queue, SharedState, Tx, Visitor }
 import tasks
 import ./player { Player }
+import ./round { Round }
 import ./turning { Beat, cycle }
+import ./window { Window }
 
-const beat_length = 1s
 const max_notices = 200
 
 // This is woken whenever there may be something to send to a player.
@@ -13,10 +14,11 @@ pub const changed = tasks.Notify.new()
 pub shared port Live = SharedState<Stage>
 
 // A line of news, for every player but the one who caused it.
-data Notice { text: Text, author: Int? }
+data Notice { text: Text, author: Int? = none }
 
 // All players read the same notices, each at their own pace, so a slow one holds up nobody.
 pub type Stage {
+  pub readonly round: Round,
   pub readonly beat: Beat = 0,
   pub readonly notice_count: Int = 0,
   latest_notices: Queue<Notice> = Queue(),
@@ -25,9 +27,13 @@ pub type Stage {
 
 fn Stage.visit_tables(edit self, edit visitor: Visitor) { @latest_notices.visit(edit visitor) }
 
-pub fn new() -> SharedState<Stage> { shared_state.new(Stage {}, Stage.visit_tables) }
+pub fn new(take round: Round) -> SharedState<Stage> {
+  shared_state.new(Stage { round }, Stage.visit_tables)
+}
 
 pub fn current_beat() -> Beat { shared_state.read(Live, stage => stage.beat) }
+
+pub fn current_round() -> Round { shared_state.read(Live, stage => stage.round) }
 
 // ## News
 
@@ -63,11 +69,21 @@ pub fn Stage.news_for(self, player: Player) -> Text {
 
 // ## Time
 
-// Turns the gears until the server stops. Beats are counted and not read from a clock, so none is
-// skipped when the machine is slow. Every disk is back at its start after a cycle, so the count can
+// Turns the gears by one beat. Every disk is back at its start after a cycle, so the count can
 // begin again there.
-pub fn keep_time() {
-  while tasks.sleep(beat_length) is :woke {
-    shared_state.change(Live, (stage, _) => stage.beat = (stage.beat + 1) % cycle)
-  }
+pub fn Stage.advance(edit self, edit tx: Tx, window: Window) {
+  @beat = (@beat + 1) % cycle
+  @round.observe(window, @beat)
+  tx.wake_all(changed)
+}
+
+pub fn Stage.begin_round(edit self, edit tx: Tx, take next: Round) {
+  met = @round.challenge
+  colors = met.colors.map(color => color.name).join(" > ")
+  @post(edit tx, Notice {
+    text: "Challenge {@round.number} is met! {met.pane.name()} showed {colors}",
+  })
+
+  @post(edit tx, Notice { text: next.summary() })
+  @round = next
 }

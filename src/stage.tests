@@ -1,8 +1,6 @@
 test "a player who falls far behind is told so, and gets the latest news" {
-  var stage = Stage {}, tx = Tx.for_test()
-  for number in 0..201 {
-    stage.post(edit tx, Notice { text: "{number}", author: none })
-  }
+  var stage = Stage { round: Round(1) }, tx = Tx.for_test()
+  for number in 0..201 { stage.post(edit tx, Notice { text: "{number}" }) }
 
   late = stage.news_for(Player { id: 1, address: 0, next_notice: 0 })
   just_in_time = stage.news_for(Player { id: 1, address: 0, next_notice: 1 })

@@ -1,8 +1,11 @@
 // Draws the window as text. Each view is whole lines.
 import ./beams { Beam }
+import ./challenges { Challenge }
 import ./color { Color, color_of, film_of }
+import ./disks { Disk }
 import ./light { Ray, full_power }
 import ./panes { Pane }
+import ./round { Round }
 import ./turning { Beat, cycle, degrees }
 import ./window { Window }
 
@@ -95,4 +98,22 @@ fn shortest_repeat(colors: [Color]) -> Size {
   }
 
   cycle
+}
+
+// ## Challenges
+
+pub fn challenge(round: Round) -> Text {
+  tip = round.challenge.tip
+    else "Other colors may come between, but one of these out of turn starts it over."
+  "{round.summary()}\n{tip}\n"
+}
+
+// This gives away all of the recipe but its gears.
+pub fn hint(posted: Challenge) -> Text {
+  parts = posted.recipe.map(disk => {
+    gear = if disk.gear == turning.still { "" } else { " gear ?" }
+    "  {Disk { ..disk, gear: turning.still }.describe()}{gear}\n"
+  })
+
+  "One way is with just these disks, in this order. The gears are yours to find.\n{parts.join("")}"
 }

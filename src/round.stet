@@ -1,0 +1,56 @@
+// The challenge that's posted, and how far the window has come with it.
+import ./attempt { Attempt }
+import ./challenges { Challenge, Number }
+import ./color { color_of }
+import ./disks { Disk }
+import ./turning { Beat }
+import ./window { Window }
+
+pub type Round {
+  pub readonly number: Number,
+  pub readonly challenge: Challenge,
+  pub readonly attempt: Attempt,
+  stack: List<Disk> = [],  // the disks that have shown the attempt's colors
+}
+  claim @attempt.wanted == @challenge.colors
+
+pub fn Round.new(number: Number) -> Round {
+  claim result.attempt.seen.is_empty()
+
+  challenge = challenges.numbered(number)
+  Round { number, challenge, attempt: Attempt(challenge.colors) }
+}
+
+// Call this once for each beat. A change to the pane's disks starts the attempt over, so that the
+// gears have to play the colors, and players can't set them one by one. A round that's met stays
+// so.
+pub fn Round.observe(edit self, window: Window, beat: Beat) {
+  claim @number == old @number and @challenge == old @challenge
+  claim if (old @attempt).is_met() { @attempt.is_met() }
+
+  // The judge sees what the pane shows, and only what its present disks have shown.
+  claim if not (old @attempt).is_met() {
+    shown = color_of(window.light_at(@challenge.pane, beat))
+    @stack == window.disks_at(@challenge.pane)
+      and @attempt.seen == if @stack == old @stack { old @attempt.seen + [shown] } else { [shown] }
+  }
+
+  if @attempt.is_met() { return }
+  stack = window.disks_at(@challenge.pane)
+  if stack != @stack {
+    @stack = stack
+    @attempt = Attempt(@challenge.colors)
+  }
+
+  @attempt.see(color_of(window.light_at(@challenge.pane, beat)))
+}
+
+// The colors that have appeared so far are in brackets.
+pub fn Round.summary(self) -> Text {
+  var names = List<Text>()
+  for at, wanted in @challenge.colors {
+    names.push(if at < @attempt.matched { "[{wanted.name}]" } else { "{wanted.name}" })
+  }
+
+  "Challenge {@number}: make {@challenge.pane.name()} show {names.join(" > ")}"
+}
