@@ -2,7 +2,7 @@
 import error
 import server/rate
 import server/rules
-import ./player { Player }
+import ./player { Player, Watch }
 import ./protocol { Command }
 import ./stage
 import ./state { database }
@@ -15,7 +15,12 @@ const change_pace = rate.Rate { name: "changes", n: 10, per: 1s, burst: 500 }
 // Returns the reply, which is whole lines.
 pub fn run(edit player: Player, command: Command) -> Text {
   match command {
-    :look => views.frame(database.state().window, stage.current_beat())
+    :nothing => ""
+    :look => views.frame(database.state().window, stage.current_beat(), stage.current_round())
+    :watch(pane) => {
+      player.watch = Watch { pane }
+      "Watching. Press Enter to stop.\n"
+    }
     :disks => views.disk_list(database.state().window)
     :trace(pane, beat) =>
       views.light_trace(database.state().window, pane, beat else stage.current_beat())

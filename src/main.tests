@@ -38,6 +38,7 @@ test "a dark layer that turns makes a black pane shine" {
         2  white   black   black   white   white   white
         3  white   white   white   white   white   white
         4  white   white   white   white   white   white
+      Challenge 1: make c2 show black > gray
 
       """
 
@@ -98,6 +99,43 @@ test "a flood of changes is refused, and the next can be made a moment later" {
     expect replies.count("You set") >= 499 and replies.contains("too many changes")
     wait(1s)
     expect send("ann", "set 1 angle 30").contains("You set")
+  })
+}
+
+test "a watcher is shown each beat until they send a line" {
+  with_server(() => {
+    _ = send("ann", "add polarizer b2\nadd polarizer b2 gear +6")
+    expect send("ann", "watch b2") == "Watching. Press Enter to stop.\nBeat 0: b2 is white\n"
+    wait(2s)
+    expect receive("ann") == "Beat 1: b2 is black\nBeat 2: b2 is white\n"
+
+    _ = write_bytes("ann", "\n", 100ms)
+    wait(2s)
+    expect receive("ann") == ""
+  })
+}
+
+test "a watcher sees the window repeat, and isn't dropped for saying nothing" {
+  with_server(() => {
+    _ = send("ann", "add polarizer a1-f4\nadd crystal 7 b2 gear -1/3\nadd polarizer b2 gear +1/4")
+    _ = send("ann", "watch")
+    var stream = ""
+    for _ in 0..20 {
+      wait(30s)
+      stream.add(receive("ann"))
+    }
+
+    frames = stream.split_text("Beat ").list()[1..]
+    expect frames[0].starts_with("1\n") and frames[287].starts_with("0\n")
+    expect frames[..288] == frames[288..576]
+  })
+}
+
+test "a watcher who stops reading doesn't hold up the window" {
+  with_server(() => {
+    _ = send("ann", "watch")
+    wait(280s)
+    expect send("bo", "look").starts_with("Beat 280\n")
   })
 }
 
@@ -169,6 +207,8 @@ test "everyone hears when a challenge is met, and it stays met after a power fai
     wait(1s)
     expect send("bo", "challenge").contains("show [black] > gray\n")
 
+    expect send("cy", "watch c2").ends_with("c2 is black ([black] > gray)\n")
+
     wait(1m)
     expect receive("bo") == """
       * Challenge 1 is met! c2 showed black > gray
@@ -178,7 +218,7 @@ test "everyone hears when a challenge is met, and it stays met after a power fai
 
     power_loss()
     start([])
-    expect send("cy", "challenge").contains("Challenge 2:")
+    expect send("di", "challenge").contains("Challenge 2:")
   })
 }
 

@@ -1,4 +1,6 @@
 // What the server knows about one connection.
+import ./panes { Pane }
+import ./turning { Beat }
 
 // Others see a name in the news, so it mustn't be able to pass for anything else.
 pub type Name = Text where is_name(it)
@@ -9,11 +11,15 @@ fn is_name(text: Str) -> Bool {
   1 <= text.size <= max_name_size and text.bytes.all(byte => byte is 'a'..='z' | '0'..='9')
 }
 
+// A player watches one pane, or the whole window if `pane` is none.
+pub data Watch { pane: Pane?, last_shown: Beat? = none }
+
 pub data Player {
   id: Int,
   address: u64,      // stands for where the player connects from
   next_notice: Int,  // the number of the first notice that they haven't been sent
   name: Name? = none,
+  watch: Watch? = none,
 }
 
 pub fn Player.title(self) -> Text { @name else "guest{@id}" }

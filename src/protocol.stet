@@ -6,7 +6,9 @@ import ./turning { Angle, Beat, Gear, degrees_per_step, max_gear_beats, max_gear
 import ./window { Place }
 
 pub type Command =
+  | nothing
   | look
+  | watch(Pane?)
   | disks
   | trace(Pane, Beat?)
   | film(Pane)
@@ -27,7 +29,10 @@ pub fn parse(line: Str) -> Command {
   lowered = line.lower_ascii()
   words = lowered.words().list()
   match words {
+    [] => :nothing
     ["look"] => :look
+    ["watch"] => :watch(none)
+    ["watch", pane] => :watch(parse_pane(pane))
     ["disks"] => :disks
     ["trace", pane] => :trace(parse_pane(pane), none)
     ["trace", pane, "at", beat] => :trace(parse_pane(pane), parse_beat(beat))

@@ -46,11 +46,15 @@ pub fn Round.observe(edit self, window: Window, beat: Beat) {
 }
 
 // The colors that have appeared so far are in brackets.
-pub fn Round.summary(self) -> Text {
+pub fn Round.progress(self) -> Text {
   var names = List<Text>()
   for at, wanted in @challenge.colors {
     names.push(if at < @attempt.matched { "[{wanted.name}]" } else { "{wanted.name}" })
   }
 
-  "Challenge {@number}: make {@challenge.pane.name()} show {names.join(" > ")}"
+  names.join(" > ")
+}
+
+pub fn Round.summary(self) -> Text {
+  "Challenge {@number}: make {@challenge.pane.name()} show {@progress()}"
 }

@@ -1,4 +1,4 @@
-// Handles one connection: it replies to each line, and sends news in between.
+// Handles one connection: it replies to each line, and sends news and frames in between.
 import net
 import shared_state
 import tasks
@@ -7,6 +7,8 @@ import ./commands
 import ./player { Player }
 import ./protocol
 import ./stage { Live }
+import ./state { database }
+import ./views
 
 const max_line_size = 256
 
@@ -26,6 +28,7 @@ pub fn handle_connection(edit connection: listener.Connection) {
     connection.mark_idle()  // A shutdown doesn't wait for a connection that is between requests.
     line =
       connection.read_line_or(max_line_size, stage.changed, () => has_updates(player)) else continue
+    player.watch = none
 
     // People type these lines, so a mistake doesn't close the connection. The listener itself
     // closes one that a browser was tricked into making.
@@ -39,14 +42,27 @@ pub fn handle_connection(edit connection: listener.Connection) {
 }
 
 fn has_updates(player: Player) -> Bool {
-  shared_state.read(Live, now => now.notice_count > player.next_notice)
+  shared_state.read(Live, now => {
+    is_frame_due = { player.watch is some(watch) and watch.last_shown != now.beat }
+    is_frame_due or now.notice_count > player.next_notice
+  })
 }
 
-// Returns what the player should be sent without asking, and counts it as sent.
+// Returns what the player should be sent without asking, and counts it as sent. A watcher who
+// falls behind skips to the latest beat.
 fn take_updates(edit player: Player) -> Text {
-  (news, notice_count) = shared_state.read(Live, now => (now.news_for(player), now.notice_count))
+  (news, notice_count, beat) =
+    shared_state.read(Live, now => (now.news_for(player), now.notice_count, now.beat))
   player.next_notice = notice_count
-  news
+
+  edit watch = player.watch else return news
+  if watch.last_shown == beat { return news }
+  watch.last_shown = beat
+
+  window = database.state().window
+  round = stage.current_round()
+  pane = watch.pane else return news + views.frame(window, beat, round)
+  news + views.glance(window, pane, beat, round)
 }
 
 // The listener calls this whenever a connection ends, unless handle_connection returned normally.

@@ -14,8 +14,8 @@ const film_width = 6
 const layer_width = 25
 const ray_width = 15
 
-// Every pane's color at one beat.
-pub fn frame(window: Window, beat: Beat) -> Text {
+// Every pane's color at one beat, and how the challenge stands.
+pub fn frame(window: Window, beat: Beat, round: Round) -> Text {
   var text = "Beat {beat}\n"
   text.add(row_line("", List.filled_by(panes.columns, column => panes.column_name(column))))
   for row in 0..panes.rows {
@@ -26,7 +26,7 @@ pub fn frame(window: Window, beat: Beat) -> Text {
     text.add(row_line("{row + 1}", names))
   }
 
-  text
+  "{text}{round.summary()}\n"
 }
 
 fn row_line(label: Str, cells: [Text]) -> Text {
@@ -40,6 +40,13 @@ pub fn disk_list(window: Window) -> Text {
 }
 
 // ## One pane
+
+// One line for each beat that a player watches a pane.
+pub fn glance(window: Window, pane: Pane, beat: Beat, round: Round) -> Text {
+  name = color_of(window.light_at(pane, beat)).name
+  progress = if pane == round.challenge.pane { " ({round.progress()})" } else { "" }
+  "Beat {beat}: {pane.name()} is {name}{progress}\n"
+}
 
 // The light after each of a pane's layers.
 pub fn light_trace(window: Window, pane: Pane, beat: Beat) -> Text {
