@@ -7,6 +7,7 @@ import ./protocol { Command }
 import ./stage
 import ./state { database }
 import ./views
+import ./welcome
 import ./window { Layer, Refusal, Window, max_layers }
 
 // Each change is written to disk and told to everyone, so one address can't make them without end.
@@ -35,6 +36,8 @@ pub fn run(edit player: Player, command: Command) -> Text {
       player.name = name
       "You are {name}.\n"
     }
+    :help => welcome.help
+    :quit => "Goodbye.\n"
   }
 }
 

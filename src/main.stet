@@ -1,4 +1,4 @@
-// window --listen HOST:PORT [--data DIR]
+// window --listen HOST:PORT [--data DIR] [--empty]
 //
 // The Turning Filter Window, a game for any line-by-line client. README.md says how to play.
 import cli
@@ -6,16 +6,19 @@ import net
 import system
 import tasks
 import server/listener
+import server/rules
 import server/saved_state
 import ./clockwork
 import ./round { Round }
 import ./stage { Live }
 import ./state { database }
 import ./talk
+import ./welcome
 
 data Options is cli.Cli {
   listen: net.Address,  // where players connect
   data: cli.File?,      // the folder that the window is saved in (data by default)
+  empty: Bool,          // start a new window with no disks in it
 }
 
 fn serve(address: net.Address) {
@@ -38,6 +41,10 @@ fn main() {
   options = cli.read<Options>("window")
   folder: Path = options.data?.path() else "data"
   with saved_state.Store = database.open_in(folder, saved_state.Options {}) {
+    if database.state().window.is_new() and not options.empty {
+      database.change(rules.no_caller(), (state, _) => state.window = welcome.first_window)
+    }
+
     with Live = stage.new(Round(database.state().challenge)) {
       database.upkeep().run(() => serve(options.listen))
     }

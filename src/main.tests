@@ -8,17 +8,22 @@ import server/scenarios {
 with scenarios
 
 fn with_server(scenario: fn()) {
-  scenarios.run(main, settings: ["--listen", "127.0.0.1:8090"], scenario)
+  scenarios.run(main, settings: ["--listen", "127.0.0.1:8090", "--empty"], scenario)
 }
 
-// Sends a line on the player's connection, which stays open, and returns what arrives.
-fn send(player: Str, line: Str) -> Text { write_bytes(player, "{line}\n", 1s).bytes().utf8_lossy() }
+// Sends a line on the player's connection, which stays open, and returns what arrives. That leaves
+// out the greeting and the seven-line frame that a new connection begins with.
+fn send(player: Str, line: Str) -> Text {
+  reply = write_bytes(player, "{line}\n", 1s).bytes().utf8_lossy()
+  rest = reply.strip_prefix(welcome.greeting) else return reply
+  rest.lines().map(each => "{each}\n")[7..].join("")
+}
 
 fn receive(player: Str) -> Text { write_bytes(player, "", 100ms).bytes().utf8_lossy() }
 
 test "players share one window, and a mistake doesn't close the connection" {
   with_server(() => {
-    expect send("ann", "dance") == "Sorry: I don't know that command.\n"
+    expect send("ann", "dance") == "Sorry: I don't know that command. `help` lists them.\n"
     expect send("ann", "ADD polarizer B2-c3\r") == "You added #1 polarizer b2-c3 angle 0\n"
     _ = send("bo", "add crystal 6 c2 gear -1/2 angle -45")
     expect send("cy", "disks")
@@ -254,5 +259,34 @@ test "whatever fails, a challenge that's met counts just once" {
     simulate(() => wait(3s))
     wait(30s)
     expect send("bo", "challenge").contains("Challenge 2:")
+  })
+}
+
+// ## A new window
+
+test "a newcomer who follows the help meets the first challenge" {
+  scenarios.run(main, settings: ["--listen", "127.0.0.1:8090"], () => {
+    greeting = receive("ann")
+    expect greeting.starts_with("The Turning Filter Window\n")
+    expect greeting.contains("1  orange  purple  blue    green   yellow  pink\n")
+    expect greeting.contains("2  white   white   black   black   white   white\n")
+
+    help = send("ann", "help")
+    (_, suggestion) = help.trim_end().cut_text("try: ")
+    _ = send("ann", suggestion else panic("the help suggests nothing"))
+    wait(15s)
+    expect receive("ann").starts_with("* Challenge 1 is met!")
+
+    goodbye = write_bytes("ann", "quit\nremove 1\n", 1s)
+    expect goodbye.bytes() == "Goodbye.\n" and goodbye.is_closed()
+  })
+}
+
+test "the first disks don't come back once players have removed them" {
+  scenarios.run(main, settings: ["--listen", "127.0.0.1:8090"], () => {
+    for layer in welcome.first_window.layers { _ = send("ann", "remove {layer.id}") }
+    send_sigterm()
+    start([])
+    expect send("bo", "disks") == "The window has no disks.\n"
   })
 }

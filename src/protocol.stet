@@ -19,6 +19,8 @@ pub type Command =
   | move(id: Int, place: Place)
   | remove(id: Int)
   | name(Name)
+  | help
+  | quit
 
 // A line that isn't a command, and what to tell the player. The advice never quotes the line.
 pub data BadLine { advice: Text }
@@ -54,7 +56,9 @@ pub fn parse(line: Str) -> Command {
     ["remove", ..] => refuse("Try `remove 3`.")
     ["name", word] if Name.of(word) is some(name) => :name(name)
     ["name", ..] => refuse("A name is up to {max_name_size} letters and digits, as in `name ann`.")
-    else => refuse("I don't know that command.")
+    ["help" | "?", ..] => :help
+    ["quit"] => :quit
+    else => refuse("I don't know that command. `help` lists them.")
   }
 }
 

@@ -9,6 +9,7 @@ import ./protocol
 import ./stage { Live }
 import ./state { database }
 import ./views
+import ./welcome
 
 const max_line_size = 256
 
@@ -23,6 +24,7 @@ pub const options: listener.Options = listener.Options {
 
 pub fn handle_connection(edit connection: listener.Connection) {
   var player = stage.admit(connection.source())
+  connection.send(welcome.greeting + commands.run(edit player, :look))
   loop {
     connection.send(take_updates(edit player))
     connection.mark_idle()  // A shutdown doesn't wait for a connection that is between requests.
@@ -38,6 +40,7 @@ pub fn handle_connection(edit connection: listener.Connection) {
     }
 
     connection.send(commands.run(edit player, command))
+    if command is :quit { return }
   }
 }
 

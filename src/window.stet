@@ -25,6 +25,9 @@ pub type Refusal = pane_full(Pane) | no_such_disk(Int) | beside_itself | not_a_c
 
 pub fn Window.new() -> Window { Window {} }
 
+// Whether no disk has ever been added.
+pub fn Window.is_new(self) -> Bool { @next_id == 1 }
+
 pub fn Window.stack(self, pane: Pane) -> List<Layer> {
   @layers.filter(layer => layer.disk.area.covers(pane))
 }

@@ -1,0 +1,75 @@
+// What a newcomer finds: a few words of help, and a window that's already turning.
+import ./protocol
+import ./window { Window }
+
+pub const greeting: Str = """
+  The Turning Filter Window
+  Everyone here shares one window, whose panes are stacks of turning disks.
+  Try `watch`, and then `challenge`. `help` lists the commands.
+
+
+  """
+
+pub const help: Str = """
+  Looking
+    look                    the window now
+    watch [PANE]            the window or one pane at each beat, until Enter
+    trace PANE [at BEAT]    the light after each of a pane's layers
+    film PANE               a pane's colors until they repeat
+    disks                   every disk, in the order that light meets them
+  Building
+    add polarizer PANES [angle A] [gear G] [before ID | after ID]
+    add crystal THICKNESS PANES [angle A] [gear G] [before ID | after ID]
+    set ID [angle A] [gear G] [thickness T] [panes PANES]
+    move ID before ID       or after ID
+    remove ID
+  Playing
+    challenge               the colors to achieve
+    hint                    some disks that can do it
+    name NAME               what the others call you
+    quit
+  PANES is one pane, such as c2, or a block that one disk overlaps, such as a2-c3.
+  A polarizer passes the light that vibrates along its angle. A crystal, from 1 to
+  12 thick, alters the vibration of red, green and blue differently, which shows
+  only between polarizers. An angle is where a disk stands at beat 0, in steps of
+  15 degrees. Gear +2 turns it two steps a beat, and -1/3 one back every 3 beats.
+  For a start, try: add polarizer c2 gear +1 before 2
+
+  """
+
+// The first two disks black out the panes of the first two challenges. The top row is a range of
+// crystals behind one turning polarizer, and in the bottom row it's a crystal that turns.
+const first_disks = """
+  polarizer a1-f4
+  polarizer c2-d2 angle 90
+  crystal 4 a1 angle 45
+  crystal 5 b1 angle 45
+  crystal 6 c1 angle 45
+  crystal 7 d1 angle 45
+  crystal 8 e1 angle 45
+  crystal 9 f1 angle 45
+  polarizer a1-f1 angle 90 gear +1
+  crystal 12 a4-f4 angle 45 gear +1/2
+  crystal 4 a4-b4 gear -1
+  crystal 6 c4-d4 gear -1
+  crystal 9 e4-f4 gear -1
+  crystal 2 b4-e4 angle 30
+  polarizer a4-c4 angle 90
+  polarizer d4-f4
+  """
+
+pub const first_window: Window = build_first_window()
+
+fn build_first_window() -> Window {
+  var built = Window()
+  for words in first_disks.lines() {
+    _ = {
+      :add(disk, place) = protocol.parse("add {words}") else panic("that isn't a disk")
+      built.add(disk, place)
+    } catch _ {
+      panic("the first disks have to be valid and to fit")
+    }
+  }
+
+  built
+}
