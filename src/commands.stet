@@ -17,15 +17,15 @@ const change_pace = rate.Rate { name: "changes", n: 10, per: 1s, burst: 500 }
 pub fn run(edit player: Player, command: Command) -> Text {
   match command {
     :nothing => ""
-    :look => views.frame(database.state().window, stage.current_beat(), stage.current_round())
+    :look => look(player)
     :watch(pane) => {
       player.watch = Watch { pane }
       "Watching. Press Enter to stop.\n"
     }
     :disks => views.disk_list(database.state().window)
     :trace(pane, beat) =>
-      views.light_trace(database.state().window, pane, beat else stage.current_beat())
-    :film(pane) => views.film(database.state().window, pane)
+      views.light_trace(database.state().window, pane, beat else stage.current_beat(), player.style)
+    :film(pane) => views.film(database.state().window, pane, player.style)
     :challenge => views.challenge(stage.current_round())
     :hint => views.hint(stage.current_round().challenge)
     :add(disk, place) => change(player, "added", window => window.add(disk, place))
@@ -36,9 +36,17 @@ pub fn run(edit player: Player, command: Command) -> Text {
       player.name = name
       "You are {name}.\n"
     }
+    :color(style) => {
+      player.style = style
+      look(player)
+    }
     :help => welcome.help
     :quit => "Goodbye.\n"
   }
+}
+
+pub fn look(player: Player) -> Text {
+  views.frame(database.state().window, stage.current_beat(), stage.current_round(), player.style)
 }
 
 fn change(

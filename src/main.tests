@@ -136,6 +136,22 @@ test "a watcher sees the window repeat, and isn't dropped for saying nothing" {
   })
 }
 
+test "a painted frame is drawn over the last one, but not over the news" {
+  with_server(() => {
+    _ = send("ann", "add polarizer b2\nadd crystal 12 b2 angle 45\nadd polarizer b2 angle 90")
+    painted = send("ann", "color on")
+    expect painted.contains("48;2;0;224;0m  green   \u{1b}[0m") and painted.count("\n") == 19
+    expect send("ann", "watch") == "Watching. Press Enter to stop.\n{painted}"
+    wait(1s)
+    expect receive("ann").starts_with("\u{1b}[19F\u{1b}[JBeat 1\n")
+
+    _ = send("bo", "name bo\nremove 3")
+    wait(500ms)
+    expect receive("ann").starts_with("* bo removed #3 polarizer b2 angle 90\nBeat 2\n")
+    expect not send("bo", "look").contains("\u{1b}")
+  })
+}
+
 test "a watcher who stops reading doesn't hold up the window" {
   with_server(() => {
     _ = send("ann", "watch")

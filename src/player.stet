@@ -1,4 +1,5 @@
 // What the server knows about one connection.
+import ./paint { Style }
 import ./panes { Pane }
 import ./turning { Beat }
 
@@ -12,13 +13,19 @@ fn is_name(text: Str) -> Bool {
 }
 
 // A player watches one pane, or the whole window if `pane` is none.
-pub data Watch { pane: Pane?, last_shown: Beat? = none }
+pub data Watch {
+  pane: Pane?,
+  last_shown: Beat? = none,
+  // the height of a painted frame, if that's the last thing that was sent
+  lines_to_erase: Size = 0,
+}
 
 pub data Player {
   id: Int,
   address: u64,      // stands for where the player connects from
   next_notice: Int,  // the number of the first notice that they haven't been sent
   name: Name? = none,
+  style: Style = :plain,
   watch: Watch? = none,
 }
 

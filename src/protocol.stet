@@ -1,5 +1,6 @@
 // Reads the lines that players type.
 import ./disks { Disk, Material, Setting, Thickness, max_thickness }
+import ./paint { Style }
 import ./panes { Area, Pane }
 import ./player { Name, max_name_size }
 import ./turning { Angle, Beat, Gear, degrees_per_step, max_gear_beats, max_gear_steps }
@@ -19,6 +20,7 @@ pub type Command =
   | move(id: Int, place: Place)
   | remove(id: Int)
   | name(Name)
+  | color(Style)
   | help
   | quit
 
@@ -56,6 +58,9 @@ pub fn parse(line: Str) -> Command {
     ["remove", ..] => refuse("Try `remove 3`.")
     ["name", word] if Name.of(word) is some(name) => :name(name)
     ["name", ..] => refuse("A name is up to {max_name_size} letters and digits, as in `name ann`.")
+    ["color", "on"] => :color(:painted)
+    ["color", "off"] => :color(:plain)
+    ["color", ..] => refuse("Try `color on` or `color off`.")
     ["help" | "?", ..] => :help
     ["quit"] => :quit
     else => refuse("I don't know that command. `help` lists them.")

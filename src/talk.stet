@@ -4,10 +4,12 @@ import shared_state
 import tasks
 import server/listener
 import ./commands
-import ./player { Player }
+import ./paint { Style }
+import ./player { Player, Watch }
 import ./protocol
 import ./stage { Live }
 import ./state { database }
+import ./turning { Beat }
 import ./views
 import ./welcome
 
@@ -24,7 +26,7 @@ pub const options: listener.Options = listener.Options {
 
 pub fn handle_connection(edit connection: listener.Connection) {
   var player = stage.admit(connection.source())
-  connection.send(welcome.greeting + commands.run(edit player, :look))
+  connection.send(welcome.greeting + commands.look(player))
   loop {
     connection.send(take_updates(edit player))
     connection.mark_idle()  // A shutdown doesn't wait for a connection that is between requests.
@@ -58,14 +60,23 @@ fn take_updates(edit player: Player) -> Text {
     shared_state.read(Live, now => (now.news_for(player), now.notice_count, now.beat))
   player.next_notice = notice_count
 
+  style = player.style
   edit watch = player.watch else return news
+  if not news.is_empty() { watch.lines_to_erase = 0 }  // The news has to stay on the screen.
   if watch.last_shown == beat { return news }
   watch.last_shown = beat
+  news + next_frame(edit watch, beat, style)
+}
 
+fn next_frame(edit watch: Watch, beat: Beat, style: Style) -> Text {
   window = database.state().window
   round = stage.current_round()
-  pane = watch.pane else return news + views.frame(window, beat, round)
-  news + views.glance(window, pane, beat, round)
+  if watch.pane is some(pane) { return views.glance(window, pane, beat, round, style) }
+
+  frame = views.frame(window, beat, round, style)
+  if style is :plain { return frame }
+  stale = replace(edit watch.lines_to_erase, frame.count("\n"))
+  if stale == 0 { frame } else { paint.erase_lines(stale) + frame }
 }
 
 // The listener calls this whenever a connection ends, unless handle_connection returned normally.

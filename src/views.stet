@@ -4,33 +4,52 @@ import ./challenges { Challenge }
 import ./color { Color, color_of, film_of }
 import ./disks { Disk }
 import ./light { Ray, full_power }
+import ./paint { Style, centered }
 import ./panes { Pane }
 import ./round { Round }
 import ./turning { Beat, cycle, degrees }
 import ./window { Window }
 
 const cell_width = 8
+const tile_width = 10
+const tile_gap = "  "
 const film_width = 6
 const layer_width = 25
 const ray_width = 15
 
 // Every pane's color at one beat, and how the challenge stands.
-pub fn frame(window: Window, beat: Beat, round: Round) -> Text {
+pub fn frame(window: Window, beat: Beat, round: Round, style: Style) -> Text {
+  letters = List.filled_by(panes.columns, column => panes.column_name(column))
   var text = "Beat {beat}\n"
-  text.add(row_line("", List.filled_by(panes.columns, column => panes.column_name(column))))
-  for row in 0..panes.rows {
-    names = List.filled_by(panes.columns, column => {
-      "{color_of(window.light_at(Pane { column, row }, beat)).name}"
-    })
+  text.add(match style {
+    :plain => row_line("", letters.map(letter => letter.pad_end(cell_width)))
+    :painted => row_line("", letters.map(letter => "{centered(letter, tile_width)}{tile_gap}"))
+  })
 
-    text.add(row_line("{row + 1}", names))
+  for row in 0..panes.rows {
+    lights = List.filled_by(panes.columns, column => window.light_at(Pane { column, row }, beat))
+    text.add(match style {
+      :plain => row_line("{row + 1}", lights.map(beam => paint.label(beam, style, cell_width)))
+      :painted => tile_row("{row + 1}", lights)
+    })
   }
 
   "{text}{round.summary()}\n"
 }
 
+// Each pane is three lines high, with its color's name in the middle.
+fn tile_row(label: Str, lights: [Beam]) -> Text {
+  edge = row_line("", lights.map(beam => tile_line(beam, "")))
+  middle = row_line(label, lights.map(beam => tile_line(beam, color_of(beam).name)))
+  "{edge}{middle}{edge}\n"
+}
+
+fn tile_line(beam: Beam, text: Str) -> Text {
+  "{paint.on_shade(beam, centered(text, tile_width))}{tile_gap}"
+}
+
 fn row_line(label: Str, cells: [Text]) -> Text {
-  line = "{label.pad_start(3)}  {cells.map(cell => cell.pad_end(cell_width)).join("")}"
+  line = "{label.pad_start(3)}  {cells.join("")}"
   "{line.trim_end()}\n"
 }
 
@@ -42,28 +61,28 @@ pub fn disk_list(window: Window) -> Text {
 // ## One pane
 
 // One line for each beat that a player watches a pane.
-pub fn glance(window: Window, pane: Pane, beat: Beat, round: Round) -> Text {
-  name = color_of(window.light_at(pane, beat)).name
+pub fn glance(window: Window, pane: Pane, beat: Beat, round: Round, style: Style) -> Text {
+  name = paint.label(window.light_at(pane, beat), style)
   progress = if pane == round.challenge.pane { " ({round.progress()})" } else { "" }
   "Beat {beat}: {pane.name()} is {name}{progress}\n"
 }
 
 // The light after each of a pane's layers.
-pub fn light_trace(window: Window, pane: Pane, beat: Beat) -> Text {
+pub fn light_trace(window: Window, pane: Pane, beat: Beat, style: Style) -> Text {
   path = beams.follow(window.disks_at(pane), beat)
   var text = "{pane.name()} at beat {beat}, from the sun to your eye\n"
   text.add(trace_line("", [" red", " green", " blue"], "looks"))
-  text.add(beam_line("sunlight", path[0]))
+  text.add(beam_line("sunlight", path[0], style))
   for at, layer in window.stack(pane) {
     label = "#{layer.id} {layer.disk.material.label()} at {degrees(layer.disk.angle_at(beat))}"
-    text.add(beam_line(label, path[at + 1]))
+    text.add(beam_line(label, path[at + 1], style))
   }
 
   text
 }
 
-fn beam_line(label: Str, beam: Beam) -> Text {
-  trace_line(label, [beam.red, beam.green, beam.blue].map(describe_ray), color_of(beam).name)
+fn beam_line(label: Str, beam: Beam, style: Style) -> Text {
+  trace_line(label, [beam.red, beam.green, beam.blue].map(describe_ray), paint.label(beam, style))
 }
 
 fn trace_line(label: Str, rays: [Text], look: Str) -> Text {
@@ -84,14 +103,17 @@ fn describe_ray(ray: Ray) -> Text {
 }
 
 // A pane's colors from beat 0 until they repeat.
-pub fn film(window: Window, pane: Pane) -> Text {
+pub fn film(window: Window, pane: Pane, style: Style) -> Text {
   colors = film_of(window.disks_at(pane))
   length = shortest_repeat(colors)
   if length == 1 { return "{pane.name()} is always {colors[0].name}\n" }
 
   var text = "{pane.name()} repeats every {length} beats\n"
   for first in 0..length by film_width {
-    names = colors[first..min(first + film_width, length)].map(each => "{each.name}")
+    names = List.filled_by(min(film_width, length - first), at => {
+      paint.label(window.light_at(pane, first + at), style, cell_width)
+    })
+
     text.add(row_line("{first}", names))
   }
 

@@ -15,7 +15,7 @@ fn window_of(disks: [Str]) -> Window {
 test "a trace shows how a crystal treats each color" {
   window =
     window_of(["polarizer c2", "crystal 6 c2 gear +1", "polarizer a1", "polarizer c2 angle 90"])
-  expect light_trace(window, c2, 3) == """
+  expect light_trace(window, c2, 3, :plain) == """
     c2 at beat 3, from the sun to your eye
                               red            green          blue          looks
     sunlight                 100% mixed     100% mixed     100% mixed     white
@@ -26,17 +26,32 @@ test "a trace shows how a crystal treats each color" {
     """
 
   // Half a wave of delay mirrors the vibration in the crystal's axis.
-  expect light_trace(window, c2, 1).contains("50% line 0     50% oval 15    50% line 30 ")
+  expect light_trace(window, c2, 1, :plain).contains("50% line 0     50% oval 15    50% line 30 ")
 }
 
 test "a film stops where its colors repeat" {
-  expect film(window_of([]), c2) == "c2 is always white\n"
+  expect film(window_of([]), c2, :plain) == "c2 is always white\n"
 
   window = window_of(["polarizer c2", "crystal 4 c2 angle 45", "polarizer c2 gear +3/2"])
-  expect film(window, c2) == """
+  expect film(window, c2, :plain) == """
     c2 repeats every 8 beats
       0  cyan    cyan    gray    gray    orange  orange
       6  gray    gray
 
     """
+}
+
+test "every view fits in 80 columns, and a plain one has no control codes" (disks: [Disk; 8]) {
+  var window = Window()
+  for disk in disks { _ = window.add(disk) }
+  pane = disks[0].area.first
+  style = each(Style.all)
+  shown = frame(window, 287, Round(20), style)
+    + light_trace(window, pane, 287, style)
+    + film(window, pane, style)
+  if style is :plain { expect shown.bytes.all(byte => byte is '\n' | ' '..='~') }
+
+  pieces = shown.split('\u{1b}').list()
+  visible = pieces[0] + pieces[1..].map(piece => piece.cut('m').1 else "").join("")
+  expect visible.lines().all(line => line.size <= 80)
 }

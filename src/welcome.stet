@@ -5,7 +5,7 @@ import ./window { Window }
 pub const greeting: Str = """
   The Turning Filter Window
   Everyone here shares one window, whose panes are stacks of turning disks.
-  Try `watch`, and then `challenge`. `help` lists the commands.
+  Try `color on` and `watch`, then `challenge`. `help` lists the commands.
 
 
   """
@@ -17,6 +17,7 @@ pub const help: Str = """
     trace PANE [at BEAT]    the light after each of a pane's layers
     film PANE               a pane's colors until they repeat
     disks                   every disk, in the order that light meets them
+    color on | off          paint the panes, if your terminal has 24-bit color
   Building
     add polarizer PANES [angle A] [gear G] [before ID | after ID]
     add crystal THICKNESS PANES [angle A] [gear G] [before ID | after ID]
