@@ -18,7 +18,7 @@ pub type Challenge {
   claim @recipe.size <= max_layers and meets(@recipe, @colors)
 
 // Whether a stack that's left to turn shows these colors in order.
-fn meets(stack: [Disk], colors: Sequence) -> Bool {
+pub fn meets(stack: [Disk], colors: Sequence) -> Bool {
   film = film_of(stack)
   var trial = Attempt(colors)
   for color in film + film {
@@ -96,7 +96,14 @@ fn length_for(number: Number) -> Length {
   if number < 10 { 3 } else if number < 20 { 4 } else { 5 }
 }
 
-const gears = [still, forward, Gear { steps: -1 }, Gear { steps: 2 }, Gear { steps: 1, beats: 2 }]
+// A recipe uses no other gears.
+pub const gears = [
+  still,
+  forward,
+  Gear { steps: -1 },
+  Gear { steps: 2 },
+  Gear { steps: 1, beats: 2 },
+]
 
 // Builds a stack at random, and asks for the first few hues that it shows.
 fn invent(edit rng: random.Rng, pane: Pane, length: Length) -> Challenge? {

@@ -4,6 +4,7 @@ import ./window { Window }
 // This plays the recipe in a real window, and reads its colors without the judge's help.
 test "a challenge's recipe shows its colors in its pane" {
   challenge = numbered(each(1..=40))
+  expect challenge.recipe.all(part => gears.has(part.gear))
   var window = Window(), shown = List<Color>()
   for part in challenge.recipe { _ = window.add(part) }
   for beat in 0..576 {

@@ -25,7 +25,12 @@ pub fn run(edit player: Player, command: Command) -> Text {
     :disks => views.disk_list(database.state().window)
     :trace(pane, beat) =>
       views.light_trace(database.state().window, pane, beat else stage.current_beat(), player.style)
-    :film(pane) => views.film(database.state().window, pane, player.style)
+    :film(pane) => {
+      shown = database.state().window
+      posted = stage.current_round().challenge
+      film = views.film(shown, pane, player.style)
+      if pane == posted.pane { film + views.forecast(shown, posted) } else { film }
+    }
     :challenge => views.challenge(stage.current_round())
     :hint => views.hint(stage.current_round().challenge)
     :add(disk, place) => change(player, "added", window => window.add(disk, place))

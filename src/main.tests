@@ -1,6 +1,7 @@
 // These tests run the real main on a simulated network, disk and clock, so a wait takes no time and
 // a race can be repeated.
 import tasks
+import ./challenges
 import server/scenarios {
   checkpoint, power_loss, send_sigterm, set_disk_fault, start, wait, write_bytes,
 }
@@ -225,6 +226,7 @@ test "everyone hears when a challenge is met, and it stays met after a power fai
     expect send("bo", "challenge").starts_with("Challenge 1: make c2 show black > gray\n")
     expect send("bo", "hint").ends_with("  polarizer c2 angle 0 gear ?\n  polarizer c2 angle 90\n")
     _ = send("ann", first_answer)
+    expect send("ann", "film c2").ends_with("Left alone, c2 will meet the challenge.\n")
     wait(1s)
     expect send("bo", "challenge").contains("show [black] > gray\n")
 
@@ -251,7 +253,7 @@ test "colors that are set by hand, or shown in another pane, don't meet a challe
     expect send("ann", "challenge").contains("[black] > gray")
     _ = send("ann", "set 2 angle 45")
     wait(1m)
-    expect send("ann", "film c2") == "c2 is always gray\n"
+    expect send("ann", "film c2") == "c2 is always gray\nLeft alone, c2 won't meet the challenge.\n"
     expect send("ann", "challenge").starts_with("Challenge 1: make c2 show black > gray\n")
   })
 }
@@ -304,5 +306,20 @@ test "the first disks don't come back once players have removed them" {
     send_sigterm()
     start([])
     expect send("bo", "disks") == "The window has no disks.\n"
+  })
+}
+
+test "players who build each recipe meet one challenge after another" {
+  with_server(() => {
+    var next_id = 1
+    for number in 1..=6 {
+      recipe = challenges.numbered(number).recipe
+      _ = send("ann", recipe.map(disk => "add {disk.describe()}").join("\n"))
+      wait(50s)
+      expect receive("ann").contains("* Challenge {number} is met!")
+
+      _ = send("ann", List.filled_by(recipe.size, at => "remove {next_id + at}").join("\n"))
+      next_id += recipe.size
+    }
   })
 }

@@ -137,6 +137,12 @@ pub fn challenge(round: Round) -> Text {
   "{round.summary()}\n{tip}\n"
 }
 
+// Says whether the challenge will be met if nobody touches its pane, which saves a player the wait.
+pub fn forecast(window: Window, posted: Challenge) -> Text {
+  will_meet = challenges.meets(window.disks_at(posted.pane), posted.colors)
+  "Left alone, {posted.pane.name()} {if will_meet { "will" } else { "won't" }} meet the challenge.\n"
+}
+
 // This gives away all of the recipe but its gears.
 pub fn hint(posted: Challenge) -> Text {
   parts = posted.recipe.map(disk => {
@@ -144,5 +150,6 @@ pub fn hint(posted: Challenge) -> Text {
     "  {Disk { ..disk, gear: turning.still }.describe()}{gear}\n"
   })
 
-  "One way is with just these disks, in this order. The gears are yours to find.\n{parts.join("")}"
+  choices = challenges.gears.filter(gear => gear != turning.still).map(gear => gear.name())
+  "One way is a stack of just these, where each ? is one of {choices.join(" ")}\n{parts.join("")}"
 }
