@@ -1,25 +1,78 @@
-// A short check of the built server, for what a simulation can't show: real sockets, speed and
-// memory. Add your spec's largest sizes and loads here. Tests of behavior, races and failures go in
-// src/main.tests.
-//
-// stet runs this in an empty folder, with the program's path in PROGRAM and a free port in PORT.
-// For more ports, use the next few.
+// Runs the built server at its largest, for what a simulation can't show: real sockets, speed and
+// memory. Every pane is full, and a crowd watches in color while one player keeps making changes.
 import exec
 import net
 import settings
 import unix
 
+const crowd_size = 300
+
+// Returns all that has arrived by the time `marker` has.
+fn read_until(client: net.Conn, marker: Str) -> Text {
+  var bytes = List<u8>()
+  while not bytes.contains(marker) {
+    bytes.extend(client.next() else panic("the server closed a connection"))
+  }
+
+  bytes.utf8_lossy()
+}
+
+// Sends commands, and returns their replies. A last command of our own marks where those end.
+fn ask(client: net.Conn, lines: Str) -> Text {
+  client.add("{lines}\nname done\n".bytes)
+  read_until(client, "You are done.\n")
+}
+
+fn check(holds: Bool, what: Literal) {
+  if not holds { panic(what) }
+}
+
+fn fill_every_pane(builder: net.Conn) {
+  var lines = List<Text>()
+  for row in 1..=4 {
+    for column in "abcdef".chars {
+      pane = "{column}{row}"
+      lines.push("add polarizer {pane}")
+      for layer in 1..=6 {
+        lines.push("add crystal {row + layer} {pane} gear {layer}/{1 + layer % 4}")
+      }
+
+      lines.push("add polarizer {pane} gear -1/3")
+    }
+  }
+
+  check(ask(builder, lines.join("\n")).count("You added") == 192, "the window didn't fill")
+  check(ask(builder, "add polarizer a1-f4").contains("already has 8 layers"), "a pane overflowed")
+}
+
 fn main() {
   program = Env.get("PROGRAM") else panic("PROGRAM isn't set")
   port = settings.port("PORT") else panic("PORT isn't set")
-  command = exec.any_program(program, ["--listen", "127.0.0.1:{port}"])
+  command = exec.any_program(program, ["--listen", "127.0.0.1:{port}", "--empty"])
   :started(server) = exec.start(command, exec.Start { output: :pipe, error: :inherit })
     else panic("the server didn't start")
   if Exec.stream(server, :output)?.next() is none { panic("the server didn't start") }
 
-  client = net.connect("127.0.0.1", port)
-  client.add("add polarizer b2\n".bytes)
-  if not (client.next() else []).contains("You added") { panic("the disk wasn't added") }
+  builder = net.connect("127.0.0.1", port)
+  fill_every_pane(builder)
+  views = ask(builder, "color on\ndisks\nhelp\nhint\nchallenge\nfilm f4\ntrace f4 at {1 << 56}")
+  check(not views.contains("Sorry") and views.contains("#192 polarizer f4"), "a view is wrong")
+
+  var crowd = List<net.Conn>()
+  for _ in 0..crowd_size { crowd.push(net.connect("127.0.0.1", port)) }
+  for watcher in crowd { watcher.add("color on\nwatch\n".bytes) }
+
+  // A frame that erases the last one shows that the beats go on.
+  for watcher in crowd { _ = read_until(watcher, "\u{1b}[J") }
+
+  changes = ask(builder, "{"move 1 after 192\n".repeat(150)}remove 192")
+  check(changes.count("You moved") == 150, "a change was refused")
+  for watcher in crowd {
+    check(read_until(watcher, "removed #192").count("moved #1 ") == 150, "a watcher missed news")
+  }
+
+  builder.add("{"x".repeat(1_000_000)}\n".bytes)
+  _ = read_until(builder, "That line is too long.")
 
   // On Windows, :term is a kill.
   stopped = exec.stop(server, :term, 10s)
