@@ -2,6 +2,7 @@
 import shared_state
 import tasks
 import server/rules
+import ./attempt { Attempt }
 import ./challenges { Number }
 import ./round { Round }
 import ./stage { Live }
@@ -12,6 +13,9 @@ const beat_length = 1s
 // Runs until the server stops. Beats are counted and not read from a clock, so the judge misses
 // none when the machine is slow.
 pub fn run() {
+  // The next challenge is posted only when the judge says that this one is met.
+  claim before post_challenge(_) { last Attempt.is_met returned true }
+
   while tasks.sleep(beat_length) is :woke {
     window = database.state().window
     shared_state.change(Live, (now, tx) => now.advance(edit tx, window))
