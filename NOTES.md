@@ -11,3 +11,17 @@
 4. A challenge is met only when its colors have appeared in order.
 5. Every challenge that's posted can be met.
 6. A change that I was told is made is never lost, and one that's refused changes nothing.
+
+## Other rules
+- A disk's angle is where it stands at beat 0, whenever it was added, so two disks with one gear stay in step.
+- A gear is up to 6 steps either way, once in 1 to 4 beats. A disk overlaps any rectangle of panes. Its number is never used again.
+- Sunlight is unpolarized, and the disks are perfect: a crystal absorbs nothing.
+- A color is named by the shade that's shown. Under about 4% of sunlight in all three colors is black, and the half that one polarizer passes is still white.
+- The pane is judged once a beat, so a change that's undone within one beat isn't seen.
+- Challenges never end and can't be skipped. They're the same on every server, are always in row 2 or 3, and grow from two colors to five.
+- A restart keeps the disks and the challenge's number. It begins again at beat 0, with none of the challenge's colors seen.
+- A challenge is announced as met only once that's saved. The gears wait for that save.
+- Names are 1 to 20 letters and digits, in lower case. They're only labels, so two players may have the same one.
+- Lines of news begin with `* `, and refusals with `Sorry: `. A player who falls over 200 lines of news behind is told that they missed some, and a slow watcher skips beats.
+- A mistyped command keeps the connection open. A line of over 256 bytes closes it, as does one that begins an HTTP request, or not reading for a minute once output has backed up. Silence doesn't.
+- One address may make 500 changes at once, and then 10 a second.
