@@ -60,4 +60,4 @@ A challenge's colors have to appear in order. Other colors may come between, but
 
 **Checked at run time:** each challenge is played on a stack of disks that meets it, before it's posted.
 
-**Only tested:** that the light follows real optics (against Jones calculus in floats), the names of the other colors, that a challenge is always found, that commands do what they say, the text that players see, and that confirmed changes and met challenges survive crashes, full disks and races. A script runs the built server with every pane full and 300 watchers.
+**Only tested:** that the light follows real optics (against Jones calculus in floats), which disks cover a pane, the names of the other colors, that a challenge is always found, that commands do what they say, the text that players see, and that confirmed changes and met challenges survive crashes, full disks and races. A script runs the built server with every pane full and 300 watchers.

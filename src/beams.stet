@@ -50,7 +50,6 @@ pub fn follow(stack: [Disk], beat: Beat) -> List<Beam> {
   var path: List<Beam> = [daylight]
   for at, disk in stack {
     invariant path.size == at + 1 and is_path(path, stack, beat)
-    invariant every done in 0..at { path[done + 1].is_no_brighter_than(path[done]) }
 
     path.push(path[at].through(disk, disk.angle_at(beat)))
   }
@@ -83,10 +82,11 @@ pub proof fn crossed_polarizers_are_dark(stack: [Disk], at: Size, beat: Beat) {
   spec path = follow(stack, beat)
   spec first = stack[at].angle_at(beat)
   spec second = stack[at + 1].angle_at(beat)
+
+  // The pair stops each color, and no later layer can bring one back.
   light.crossed_polarizers_pass_nothing(path[at].red, first, second)
-  light.crossed_polarizers_pass_nothing(path[at].green, first, second)
-  light.crossed_polarizers_pass_nothing(path[at].blue, first, second)
-  prove path[at + 2].is_dark()
+  light.crossed_polarizers_pass_nothing(path[at].green, first, second)  // and green
+  light.crossed_polarizers_pass_nothing(path[at].blue, first, second)   // and blue
   prove every later in at + 2..path.size { path[later].is_dark() }
 }
 

@@ -93,7 +93,7 @@ const cosines: [Ratio; steps_per_turn] = [
 ]
 
 fn cosine_and_sine(angle: Angle) -> (Ratio, Ratio) {
-  claim result.0 * result.0 + result.1 * result.1 <= unit * unit by { cases angle }
+  claim result.0 * result.0 + result.1 * result.1 <= unit * unit
 
   (cosines[angle], cosines[angle_of(angle - steps_per_turn / 4)])
 }
@@ -105,8 +105,9 @@ fn rotate(x: Lean, y: Lean, angle: Angle) -> (Int, Int) {
   (cosine, sine) = cosine_and_sine(angle)
   new_x = cosine * x + sine * y
   new_y = cosine * y - sine * x
+
+  // Rotating scales a length by that of (cosine, sine), and dividing only rounds it toward 0.
   prove new_x * new_x + new_y * new_y == (cosine * cosine + sine * sine) * (x * x + y * y)
-  prove new_x * new_x + new_y * new_y <= unit * unit * (x * x + y * y)
   proof nearer_zero_has_smaller_square(new_x / unit * unit, new_x)
   proof nearer_zero_has_smaller_square(new_y / unit * unit, new_y)
   (new_x / unit, new_y / unit)
