@@ -1,5 +1,5 @@
 // One disk: what it's made of, where it is, and how it turns.
-import ./panes { Area }
+import ./panes { Area, Pane }
 import ./turning { Angle, Beat, Gear }
 
 pub const max_thickness = 12
@@ -24,6 +24,13 @@ pub fn Disk.adjusted(self, setting: Setting) -> Disk? {
 }
 
 pub fn Disk.angle_at(self, beat: Beat) -> Angle { @gear.angle_at(@start, beat) }
+
+// Claims use this in place of `Area.covers`, so that a slip there can't change them too.
+pub spec fn Disk.lies_over(self, pane: Pane) -> Bool {
+  is_beside = pane.column < @area.first.column or pane.column > @area.last.column
+  is_above_or_below = pane.row < @area.first.row or pane.row > @area.last.row
+  not is_beside and not is_above_or_below
+}
 
 pub fn Material.label(self) -> Text {
   match self {

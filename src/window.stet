@@ -3,6 +3,7 @@ import server/store
 import ./beams { Beam }
 import ./color { color_of }
 import ./disks { Disk, Setting }
+import ./light
 import ./panes { Pane }
 import ./turning { Beat, cycle }
 
@@ -28,21 +29,71 @@ pub fn Window.new() -> Window { Window {} }
 // Whether no disk has ever been added.
 pub fn Window.is_new(self) -> Bool { @next_id == 1 }
 
+// ## One pane
+
 pub fn Window.stack(self, pane: Pane) -> List<Layer> {
   @layers.filter(layer => layer.disk.area.covers(pane))
 }
 
-pub fn Window.disks_at(self, pane: Pane) -> List<Disk> { @stack(pane).map(layer => layer.disk) }
+pub fn Window.disks_at(self, pane: Pane) -> List<Disk> {
+  claim result == disks_over(@layers, pane)
+
+  @stack(pane).map(layer => layer.disk)
+}
+
+// Just the disks that lie over the pane, each once, in the order that light meets them.
+spec fn disks_over(layers: [Layer], pane: Pane) -> [Disk] {
+  last = layers.last() else return []
+  earlier = disks_over(layers[..layers.size - 1], pane)
+  if last.disk.lies_over(pane) { earlier + [last.disk] } else { earlier }
+}
 
 pub fn Window.light_at(self, pane: Pane, beat: Beat) -> Beam { beams.shine(@disks_at(pane), beat) }
 
-pub proof fn crossed_polarizers_are_black(window: Window, pane: Pane, at: Size, beat: Beat) {
-  require beams.has_crossed_pair(window.disks_at(pane), at, beat)
+// Any number of disks may come between the two in the window, as long as they're on other panes.
+pub proof fn crossed_polarizers_are_black(
+  window: Window,
+  pane: Pane,
+  first: Size,
+  second: Size,
+  beat: Beat,
+) {
+  require first < second < window.layers.size
+
+  spec one = window.layers[first].disk
+  spec other = window.layers[second].disk
+
+  require one.material == :polarizer and other.material == :polarizer
+  require light.are_crossed(one.angle_at(beat), other.angle_at(beat))
+  require one.lies_over(pane) and other.lies_over(pane)
+  require every at in first + 1..second { not window.layers[at].disk.lies_over(pane) }
 
   claim window.light_at(pane, beat).is_dark()
   claim color_of(window.light_at(pane, beat)) == :black
 
+  are_neighbors_in_pane(window.layers, pane, first, second)
+  spec at = disks_over(window.layers[..first], pane).size
   beams.crossed_polarizers_are_dark(window.disks_at(pane), at, beat)
+}
+
+proof fn are_neighbors_in_pane(layers: [Layer], pane: Pane, first: Size, second: Size) {
+  require first < second and first < layers.size
+  require layers[first].disk.lies_over(pane)
+  require if second < layers.size { layers[second].disk.lies_over(pane) }
+  require every at in first + 1..min(second, layers.size) { not layers[at].disk.lies_over(pane) }
+
+  spec stack = disks_over(layers, pane)
+  spec place = disks_over(layers[..first], pane).size
+  claim place < stack.size and stack[place] == layers[first].disk
+  claim if second < layers.size {
+    place + 1 < stack.size and stack[place + 1] == layers[second].disk
+  } else {
+    stack.size == place + 1
+  }
+
+  if first < layers.size - 1 {
+    are_neighbors_in_pane(layers[..layers.size - 1], pane, first, second)
+  }
 }
 
 pub proof fn an_untouched_window_repeats(window: Window, pane: Pane, beat: Beat, later: Beat) {

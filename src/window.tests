@@ -57,3 +57,12 @@ test "a full pane takes no more disks, but its own can still be changed" {
   expect window.adjust(1, [:angle(3)]).disk.start == 3
   expect window.move(1, :last).id == 1
 }
+
+test "a disk between crossed polarizers lights only the panes that it covers" {
+  var window = Window()
+  _ = window.add(polarizer("a1-f4"))
+  _ = window.add(Disk { ..polarizer("b2-d3"), start: 3 })
+  _ = window.add(Disk { ..polarizer("a1-f4"), start: 6 })
+  lit = panes.all.filter(pane => color_of(window.light_at(pane, 0)) != :black)
+  expect lit.map(pane => pane.name()).join(" ") == "b2 c2 d2 b3 c3 d3"
+}
