@@ -9,13 +9,21 @@ import ./turning { Beat, cycle }
 
 pub const max_layers = 8
 
-// A disk in the window, with the number that players call it by. No number is used twice.
+// A disk in the window, with the number that players call it by.
 pub data Layer { id: Int, disk: Disk }
 
 pub fn Layer.describe(self) -> Text { "#{@id} {@disk.describe()}" }
 
 // The layers are in the order that light meets them. A pane's stack is those that cover it.
 pub type Window { pub readonly layers: List<Layer> = [], next_id: Int = 1 }
+  // No pane has over eight layers.
+  claim every pane in panes.all { @layers.count(layer => layer.disk.area.covers(pane)) <= 8 }
+  // Each disk has a number of its own, and none has one that's still to be given out.
+  // allow(slow-guard): a window holds at most 192 disks.
+  claim every at in 0..@layers.size {
+    every earlier in 0..at { @layers[earlier].id != @layers[at].id }
+  }
+  claim @next_id >= 1 and every layer in @layers { 1 <= layer.id < @next_id }
 
 pub Window is store.Row
 
@@ -37,6 +45,7 @@ pub fn Window.stack(self, pane: Pane) -> List<Layer> {
 
 pub fn Window.disks_at(self, pane: Pane) -> List<Disk> {
   claim result == disks_over(@layers, pane)
+  claim result.size <= 8
 
   @stack(pane).map(layer => layer.disk)
 }
@@ -111,7 +120,7 @@ pub fn Window.add(edit self, disk: Disk, place: Place = :last) -> Layer {
   claim if fails { self == old self }
 
   layer = Layer { id: @next_id, disk }
-  @rearrange(inserted(@layers, layer, place))
+  @layers = within_limit(inserted(copy @layers, layer, place))
   @next_id += 1
   layer
 }
@@ -125,7 +134,7 @@ pub fn Window.adjust(edit self, id: Int, settings: [Setting]) -> Layer {
     layers[at].disk = layers[at].disk.adjusted(setting) else fail Refusal.not_a_crystal
   }
 
-  @rearrange(layers)
+  @layers = within_limit(layers)
   @layers[at]
 }
 
@@ -135,7 +144,7 @@ pub fn Window.move(edit self, id: Int, place: Place) -> Layer {
   var others = @layers
   layer = others.remove(position(@layers, id))
   if place == :before(id) or place == :after(id) { fail Refusal.beside_itself }
-  @rearrange(inserted(others, layer, place))
+  @layers = within_limit(inserted(others, layer, place))
   layer
 }
 
@@ -145,13 +154,14 @@ pub fn Window.remove(edit self, id: Int) -> Layer {
   @layers.remove(position(@layers, id))
 }
 
-fn Window.rearrange(edit self, take layers: List<Layer>) {
+// Returns these layers, unless they would overfill a pane.
+fn within_limit(take layers: List<Layer>) -> List<Layer> {
   for pane in panes.all {
     count = layers.count(layer => layer.disk.area.covers(pane))
     if count > max_layers { fail Refusal.pane_full(pane) }
   }
 
-  @layers = layers
+  layers
 }
 
 fn position(layers: [Layer], id: Int) -> Size {
