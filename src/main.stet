@@ -42,7 +42,10 @@ fn main() {
   folder: Path = options.data?.path() else "data"
   with saved_state.Store = database.open_in(folder, saved_state.Options {}) {
     if database.state().window.is_new() and not options.empty {
-      database.change(rules.no_caller(), (state, _) => state.window = welcome.first_window)
+      database.change(rules.no_caller(), (state, _) => {
+        // The saved state's rules are proved from what a change itself tests.
+        if state.window.is_new() { state.window = welcome.first_window }
+      })
     }
 
     with Live = stage.new(Round(database.state().challenge)) {

@@ -195,6 +195,19 @@ test "whatever fails, a disk that was confirmed is kept" {
   })
 }
 
+test "a removed disk's number isn't used again, however the server restarts" {
+  is_power_cut = each(true, false)
+  removals = each("remove 3", "remove 1\nremove 2\nremove 3")
+  with_server(() => {
+    _ = send("ann", "add polarizer a1\nadd polarizer b1\nadd polarizer c1\n{removals}")
+    expect send("ann", "add polarizer d1 after 3") == "Sorry: There's no disk #3.\n"
+    if is_power_cut { power_loss() } else { send_sigterm() }
+    start([])
+    expect send("bo", "add polarizer d1") == "You added #4 polarizer d1 angle 0\n"
+    expect send("bo", "remove 3") == "Sorry: There's no disk #3.\n"
+  })
+}
+
 test "a change that can't be saved isn't shown" {
   with_server(() => {
     set_disk_fault(:full)

@@ -37,6 +37,23 @@ pub fn Window.new() -> Window { Window {} }
 // Whether no disk has ever been added.
 pub fn Window.is_new(self) -> Bool { @next_id == 1 }
 
+// Whether no number that `earlier` has retired is in use again, or could be given out again.
+pub fn Window.reuses_no_number_of(self, earlier: Window) -> Bool {
+  @next_id >= earlier.next_id and @layers.all(layer => not earlier.has_retired(layer.id))
+}
+
+// Whether this number was given to a disk that has since been removed.
+fn Window.has_retired(self, id: Int) -> Bool { 1 <= id < @next_id and not @has_disk(id) }
+
+fn Window.has_disk(self, id: Int) -> Bool { @layers.any(layer => layer.id == id) }
+
+// Each saved change is only compared with the one before, and this shows that that's enough.
+pub proof fn a_retired_number_stays_retired(earlier: Window, later: Window, id: Int) {
+  require later.reuses_no_number_of(earlier) and earlier.has_retired(id)
+
+  claim later.has_retired(id)
+}
+
 // ## One pane
 
 pub fn Window.stack(self, pane: Pane) -> List<Layer> {
