@@ -131,10 +131,18 @@ pub proof fn an_untouched_window_repeats(window: Window, pane: Pane, beat: Beat,
 }
 
 // ## Changes
-// Each returns the layer that it changed, and one that's refused changes nothing.
+// Each returns the layer that it changed, and leaves the others as they were, in the same order.
+// One that's refused changes nothing.
 
 pub fn Window.add(edit self, disk: Disk, place: Place = :last) -> Layer {
   claim if fails { self == old self }
+  claim succeeds == (old self).can_add(disk, place)
+  claim if succeeds {
+    result.disk == disk
+      and not (old self).has_disk(result.id)
+      and stands_at(@layers, result, place)
+      and others(@layers, result.id) == old @layers
+  }
 
   layer = Layer { id: @next_id, disk }
   @layers = within_limit(inserted(copy @layers, layer, place))
@@ -144,6 +152,10 @@ pub fn Window.add(edit self, disk: Disk, place: Place = :last) -> Layer {
 
 pub fn Window.adjust(edit self, id: Int, settings: [Setting]) -> Layer {
   claim if fails { self == old self }
+  claim if succeeds {
+    result.id == id
+      and @layers == (old @layers).map(layer => if layer.id == id { result } else { layer })
+  }
 
   at = position(@layers, id)
   var layers = @layers
@@ -157,19 +169,57 @@ pub fn Window.adjust(edit self, id: Int, settings: [Setting]) -> Layer {
 
 pub fn Window.move(edit self, id: Int, place: Place) -> Layer {
   claim if fails { self == old self }
+  claim succeeds
+    == ((old self).has_disk(id)
+      and (old self).has_place(place)
+      and place != :before(id)
+      and place != :after(id))
+  claim if succeeds {
+    result.id == id
+      and (old @layers).has(result)
+      and stands_at(@layers, result, place)
+      and others(@layers, id) == others(old @layers, id)
+  }
 
-  var others = @layers
-  layer = others.remove(position(@layers, id))
+  var rest = @layers
+  layer = rest.remove(position(@layers, id))
+  prove others(rest, id) == others(@layers, id)
   if place == :before(id) or place == :after(id) { fail Refusal.beside_itself }
-  @layers = within_limit(inserted(others, layer, place))
+  @layers = within_limit(inserted(rest, layer, place))
   layer
 }
 
 pub fn Window.remove(edit self, id: Int) -> Layer {
   claim if fails { self == old self }
+  claim succeeds == (old self).has_disk(id)
+  claim @layers == others(old @layers, id)
 
   @layers.remove(position(@layers, id))
 }
+
+spec fn Window.can_add(self, disk: Disk, place: Place) -> Bool {
+  @has_place(place) and every pane in panes.all {
+    if disk.lies_over(pane) { @layers.count(layer => layer.disk.lies_over(pane)) < 8 }
+  }
+}
+
+spec fn Window.has_place(self, place: Place) -> Bool {
+  match place {
+    :before(id) | :after(id) => @has_disk(id)
+    :last => true
+  }
+}
+
+spec fn stands_at(layers: [Layer], layer: Layer, place: Place) -> Bool {
+  at = layers.find(layer) else return false
+  match place {
+    :before(id) => layers.get(at + 1)?.id == id
+    :after(id) => layers.get(at - 1)?.id == id
+    :last => at == layers.size - 1
+  }
+}
+
+spec fn others(layers: [Layer], id: Int) -> [Layer] { layers.filter(layer => layer.id != id) }
 
 // Returns these layers, unless they would overfill a pane.
 fn within_limit(take layers: List<Layer>) -> List<Layer> {
@@ -186,6 +236,8 @@ fn position(layers: [Layer], id: Int) -> Size {
 }
 
 fn inserted(take layers: List<Layer>, layer: Layer, place: Place) -> List<Layer> {
+  claim if succeeds { others(result, layer.id) == others(old layers, layer.id) }
+
   at = match place {
     :before(id) => position(layers, id)
     :after(id) => position(layers, id) + 1
