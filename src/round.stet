@@ -10,7 +10,7 @@ pub type Round {
   pub readonly number: Number,
   pub readonly challenge: Challenge,
   pub readonly attempt: Attempt,
-  stack: List<Disk> = [],  // the disks that have shown the attempt's colors
+  pub readonly stack: List<Disk> = [],  // the disks that have shown the attempt's colors
 }
   claim @attempt.wanted == @challenge.colors
 
@@ -26,14 +26,7 @@ pub fn Round.new(number: Number) -> Round {
 // so.
 pub fn Round.observe(edit self, window: Window, beat: Beat) {
   claim @number == old @number and @challenge == old @challenge
-  claim if (old @attempt).is_met() { @attempt.is_met() }
-
-  // The judge sees what the pane shows, and only what its present disks have shown.
-  claim if not (old @attempt).is_met() {
-    shown = color_of(window.light_at(@challenge.pane, beat))
-    @stack == window.disks_at(@challenge.pane)
-      and @attempt.seen == if @stack == old @stack { old @attempt.seen + [shown] } else { [shown] }
-  }
+  claim @follows(old self, window, beat)
 
   if @attempt.is_met() { return }
   stack = window.disks_at(@challenge.pane)
@@ -43,6 +36,18 @@ pub fn Round.observe(edit self, window: Window, beat: Beat) {
   }
 
   @attempt.see(color_of(window.light_at(@challenge.pane, beat)))
+}
+
+// Whether the judge has seen just one more color, which is the pane's at this beat, and remembers
+// only what its present disks have shown. A round that was already met has to be as it was.
+pub spec fn Round.follows(self, earlier: Round, window: Window, beat: Beat) -> Bool {
+  if earlier.attempt.is_met() { return identical(self, earlier) }
+
+  pane = earlier.challenge.pane
+  shown = color_of(window.light_at(pane, beat))
+  @stack == window.disks_at(pane)
+    and @attempt.seen
+      == if @stack == earlier.stack { earlier.attempt.seen + [shown] } else { [shown] }
 }
 
 // The colors that have appeared so far are in brackets.

@@ -1,10 +1,11 @@
 // What's happening now, which all connections share. None of it is saved.
 import shared_state { Queue, SharedState, Tx, Visitor }
 import tasks
+import ./panes { Pane }
 import ./player { Player }
 import ./round { Round }
 import ./turning { Beat, cycle }
-import ./window { Window }
+import ./window { Window, an_untouched_window_repeats }
 
 const max_notices = 200
 
@@ -24,6 +25,10 @@ pub type Stage {
   latest_notices: Queue<Notice> = Queue(),
   player_count: Int = 0,
 }
+  claim @beat < cycle
+  // Nothing else turns the gears or touches the judge, so it sees each beat once.
+  claim every method except [advance] { @beat == old @beat }
+  claim every method except [advance, begin_round] { identical(@round, old @round) }
 
 fn Stage.visit_tables(edit self, edit visitor: Visitor) { @latest_notices.visit(edit visitor) }
 
@@ -72,6 +77,16 @@ pub fn Stage.news_for(self, player: Player) -> Text {
 // Turns the gears by one beat. Every disk is back at its start after a cycle, so the count can
 // begin again there.
 pub fn Stage.advance(edit self, edit tx: Tx, window: Window) {
+  claim @beat == if old @beat == 287 { 0 } else { old @beat + 1 }
+  claim @round.number == old @round.number and @round.follows(old @round, window, @beat)
+
+  // No pane jumps where the count begins again. Each shows what it would if the count went on.
+  claim every pane: Pane {
+    window.light_at(pane, @beat) == window.light_at(pane, old @beat + 1)
+  } by {
+    an_untouched_window_repeats(window, pane, 0, cycle)
+  }
+
   @beat = (@beat + 1) % cycle
   @round.observe(window, @beat)
   tx.wake_all(changed)
