@@ -10,10 +10,16 @@ import server/rules
 import server/saved_state
 import ./clockwork
 import ./round { Round }
-import ./stage { Live }
-import ./state { database }
+import ./stage { Live, Stage }
+import ./state { State, database }
 import ./talk
 import ./welcome
+
+// Only the clockwork turns the gears or moves on to another challenge, so its claims cover them
+// all.
+claim never uses Stage.advance except [clockwork.run]
+claim never uses Stage.begin_round except [clockwork.run]
+claim never uses State.pass_challenge except [clockwork.run]
 
 data Options is cli.Cli {
   listen: net.Address,  // where players connect

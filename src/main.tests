@@ -3,7 +3,7 @@
 import tasks
 import ./challenges
 import server/scenarios {
-  checkpoint, power_loss, send_sigterm, set_disk_fault, start, wait, write_bytes,
+  checkpoint, power_loss, send_sigterm, set_disk_fault, start, wait, write_bytes, write_bytes_until,
 }
 
 with scenarios
@@ -290,6 +290,22 @@ test "whatever fails, a challenge that's met counts just once" {
     simulate(() => wait(3s))
     wait(30s)
     expect send("bo", "challenge").contains("Challenge 2:")
+  })
+}
+
+test "whatever fails, a challenge that was announced as met stays met" {
+  with_server(() => {
+    _ = send("ann", first_answer)
+    news = simulate(() => {
+      write_bytes_until("ann", "", 3s, reply => reply.bytes().contains("is met!")).bytes()
+    })
+
+    // The window can't meet it again before the first beat.
+    power_loss()
+    start([])
+    posted = send("bo", "challenge")
+    expect posted.starts_with("Challenge 1:") or posted.starts_with("Challenge 2:")
+    if news.contains("is met!") { expect posted.starts_with("Challenge 2:") }
   })
 }
 

@@ -12,10 +12,11 @@ pub type Round {
   pub readonly attempt: Attempt,
   pub readonly stack: List<Disk> = [],  // the disks that have shown the attempt's colors
 }
+  claim @challenge == challenges.numbered(@number)
   claim @attempt.wanted == @challenge.colors
 
 pub fn Round.new(number: Number) -> Round {
-  claim result.attempt.seen.is_empty()
+  claim result.number == number and result.attempt.seen.is_empty()
 
   challenge = challenges.numbered(number)
   Round { number, challenge, attempt: Attempt(challenge.colors) }

@@ -93,6 +93,11 @@ pub fn Stage.advance(edit self, edit tx: Tx, window: Window) {
 }
 
 pub fn Stage.begin_round(edit self, edit tx: Tx, take next: Round) {
+  // clockwork.run proves this of the round that it read, but a proof can't see inside the port.
+  require @round.attempt.is_met() and next.number == @round.number + 1
+
+  claim identical(@round, next)
+
   met = @round.challenge
   colors = met.colors.map(color => color.name).join(" > ")
   @post(edit tx, Notice {

@@ -7,10 +7,19 @@ import ./window { Window }
 // The window is saved whole, since the limit on each pane's layers keeps it small.
 pub type State {
   pub window: Window = Window(),
-  pub challenge: Number = 1,  // the first one that hasn't been met
+  pub readonly challenge: Number = 1,  // the first one that hasn't been met
 }
 
 pub State is store.Tables
+
+// Returns the next challenge's number. A save that seemed to fail may have been made, so calling
+// this again for the same challenge changes nothing more.
+pub fn State.pass_challenge(edit self, met: Number) -> Number {
+  claim @challenge == met + 1 and result == @challenge and @window == old @window
+
+  @challenge = met + 1
+  @challenge
+}
 
 pub const database = saved_state.Database<State>.new()
 

@@ -26,3 +26,8 @@ test "a removed disk's number can't be brought back, or made free again" {
   expect not is_allowed(before, state_after(added: 1, removed: []))
   expect not is_allowed(before, State {})
 }
+
+test "a challenge can't be skipped or posted again" {
+  challenge = each(1..=7)
+  expect is_allowed(State { challenge: 4 }, State { challenge }) == (challenge is 4 | 5)
+}
