@@ -2,6 +2,7 @@
 import error
 import server/rate
 import server/rules
+import server/saved_state
 import ./player { Player, Watch }
 import ./protocol { Command }
 import ./stage
@@ -59,6 +60,11 @@ fn change(
   verb: Str,
   apply: pure fn(edit Window) -> Layer fails Refusal uses nothing,
 ) -> Text {
+  // Nobody is told of a change until the store has said that it's on disk, and then its author is.
+  claim result.starts_with("You ") == (saved_state.Database.change returned _)
+  claim before stage.announce(_, _) { saved_state.Database.change returned _ }
+  claim saved_state.Database.change.calls.size <= 1
+
   if not rate.spend(change_pace, "{player.address}", 1) {
     return "Sorry: That's too many changes at once. Wait a moment.\n"
   }

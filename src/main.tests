@@ -195,6 +195,92 @@ test "whatever fails, a disk that was confirmed is kept" {
   })
 }
 
+const three_disks = "add polarizer a1\nadd crystal 2 b1\nadd polarizer c1"
+
+// Whether this reply is true of a change that was kept, or of one that wasn't. A player who was cut
+// off, or told that it may not have been saved, has been promised neither.
+fn is_truthful(reply: Str, is_kept: Bool) -> Bool {
+  answers = reply.lines().filter(line => not line.starts_with("* "))
+  if answers.any(line => line.starts_with("You ")) { return is_kept }
+  is_refused = answers.any(line => line.starts_with("Sorry:") and not line.contains("may not have"))
+  not (is_refused and is_kept)
+}
+
+fn disks_after_power_loss() -> List<Text> {
+  power_loss()
+  start([])
+  send("inspector", "disks").lines().map(line => "{line}")
+}
+
+test "whatever fails, a change is kept whole if it's confirmed, and not at all if it's refused" {
+  (one, two, three) =
+    ("#1 polarizer a1 angle 0", "#2 crystal 2 b1 angle 0", "#3 polarizer c1 angle 0")
+  changes: List<(Str, List<Text>)> = [
+    ("add polarizer d1 after 1", [one, "#4 polarizer d1 angle 0", two, three]),
+    (
+      "set 2 thickness 5 angle 45 gear +1 panes b1-b2",
+      [one, "#2 crystal 5 b1-b2 angle 45 gear +1", three],
+    ),
+    ("move 3 before 1", [three, one, two]),
+    ("remove 2", [one, three]),
+  ]
+  (command, changed) = each(changes)
+  with_server(() => {
+    _ = send("ann", three_disks)
+    reply = simulate(() => send("ann", command))
+    kept = disks_after_power_loss()
+    expect kept == changed or kept == [one, two, three]
+    expect is_truthful(reply, kept == changed)
+  })
+}
+
+test "whatever fails, several players' changes at once are each kept if they're confirmed" {
+  commands = [
+    "set 2 angle 45",
+    "set 2 thickness 5",
+    "move 3 before 2",
+    "remove 1",
+    "add polarizer d1",
+    "add polarizer e1",
+  ]
+  with_server(() => {
+    _ = send("ann", three_disks)
+    for at in 0..commands.size { _ = receive("player-{at}") }
+    replies =
+      simulate(() => tasks.map_index(commands.size, at => send("player-{at}", commands[at])))
+
+    kept = disks_after_power_loss()
+    second = kept.find_where(line => line.starts_with("#2 crystal")) else panic("#2 is lost")
+    third = kept.find("#3 polarizer c1 angle 0") else panic("#3 is lost")
+    is_removed = not kept.has("#1 polarizer a1 angle 0")
+    expect is_truthful(replies[0], kept[second].ends_with("angle 45"))
+    expect is_truthful(replies[1], kept[second].contains("crystal 5"))
+    expect is_truthful(replies[2], third < second)
+    expect is_truthful(replies[3], is_removed)
+
+    var disk_count = if is_removed { 2 } else { 3 }
+    for (reply, pane) in [(replies[4], "d1"), (replies[5], "e1")] {
+      copies = kept.filter(line => line.contains(pane))
+      expect copies.size <= 1 and is_truthful(reply, copies.size == 1)
+      if reply.contains("You added") { expect reply.contains("You added {copies[0]}\n") }
+      disk_count += copies.size
+    }
+
+    expect kept.size == disk_count
+  })
+}
+
+// A sync that fails can leave bytes which look saved, and which later changes then rest on.
+test "after any failure, the next change is kept along with the window that it was made to" {
+  with_server(() => {
+    _ = send("ann", three_disks)
+    _ = simulate(() => send("ann", "remove 2"))
+    expect send("bo", "move 3 before 1").contains("You moved")
+    shown = send("cy", "disks")
+    expect disks_after_power_loss().join("\n") == shown.trim_end()
+  })
+}
+
 test "a removed disk's number isn't used again, however the server restarts" {
   is_power_cut = each(true, false)
   removals = each("remove 3", "remove 1\nremove 2\nremove 3")
