@@ -1,3 +1,5 @@
+import codec
+import sha256
 import ./color { color_of }
 import ./window { Window }
 
@@ -32,4 +34,35 @@ test "challenges vary, get longer and move about" {
 
 test "a challenge that its recipe doesn't meet is never made" {
   expect checked(c2, [:black, :red], numbered(1).recipe) is none
+}
+
+// ## What a saved number means
+// Only a challenge's number is saved, so an edit that changes these answers would swap the
+// challenge that a server's players are working on. The optics and the names of colors affect them
+// too. If one of these tests fails, mend the edit, and don't copy in the new answers.
+
+fn summary(number: Number) -> Text {
+  challenge = numbered(number)
+  "{challenge.pane.name()} {challenge.colors.map(color => color.name).join(" ")}"
+}
+
+test summary {
+  1               => "c2 black gray"
+  2               => "d2 black blue"
+  3               => "c3 green pink"
+  4               => "e2 green yellow cyan"
+  5               => "f3 orange pink yellow"
+  9               => "d2 yellow blue pink"
+  10              => "e3 pink yellow green cyan"
+  19              => "b2 green pink blue cyan"
+  20              => "c3 pink purple green cyan blue"
+  1000            => "e2 yellow pink green cyan blue"
+  4_294_967_300   => "c3 pink orange red purple blue"
+  Int.max_value() => "b2 pink purple orange blue green"
+}
+
+test "the first 300 challenges are the ones that they've always been" {
+  series = List.filled_by(300, at => summary(at + 1)).join("\n")
+  expect codec.hex(sha256.sha256(series))
+    == "9867d4195325f4f7398e5371a0a3849b48e0a22358e6a550af84fdd50fead1e0"
 }
