@@ -19,6 +19,10 @@ pub type Attempt {
   claim @matched <= @wanted.size
   claim ends_in_order(@seen, @wanted, @matched)
   claim appear_in_order(@wanted, @matched, @seen)
+  // Colors that have appeared in their turn are never overlooked.
+  claim every count in 1..=@wanted.size {
+    if ends_in_order(@seen, @wanted, count) { @matched == count }
+  }
 
 // Whether the last of the wanted colors to have been seen are the first `count`, each in its turn.
 pub spec fn ends_in_order(seen: [Color], wanted: [Color], count: Int) -> Bool {
@@ -51,7 +55,7 @@ pub fn Attempt.new(take wanted: Sequence) -> Attempt {
 
 pub fn Attempt.is_met(self) -> Bool {
   claim result == (@matched == @wanted.size)
-  claim if result { ends_in_order(@seen, @wanted, @wanted.size) }
+  claim result == ends_in_order(@seen, @wanted, @wanted.size)
   claim if result { appear_in_order(@wanted, @wanted.size, @seen) }
 
   @matched == @wanted.size
