@@ -13,13 +13,36 @@ pub data Disk { material: Material, area: Area, start: Angle = 0, gear: Gear = t
 pub type Setting = angle(Angle) | gear(Gear) | thickness(Thickness) | panes(Area)
 
 // Returns none if that would give a polarizer a thickness.
-pub fn Disk.adjusted(self, setting: Setting) -> Disk? {
-  match setting {
-    :angle(start) => Disk { ..self, start }
-    :gear(gear) => Disk { ..self, gear }
-    :panes(area) => Disk { ..self, area }
-    :thickness(_) if @material is :polarizer => none
-    :thickness(thickness) => Disk { ..self, material: :crystal(thickness) }
+pub fn Disk.adjusted(self, settings: [Setting]) -> Disk? {
+  claim result == @after_settings(settings)
+
+  var disk = self
+  for at, setting in settings {
+    invariant @after_settings(settings[..at]) == disk
+
+    match setting {
+      :angle(start) => disk.start = start
+      :gear(gear) => disk.gear = gear
+      :panes(area) => disk.area = area
+      :thickness(_) if @material is :polarizer => return none
+      :thickness(thickness) => disk.material = :crystal(thickness)
+    }
+  }
+
+  disk
+}
+
+// Each part of the disk is the last one that was asked for, or else is as it was.
+pub spec fn Disk.after_settings(self, settings: [Setting]) -> Disk? {
+  last = settings.last() else return self
+  earlier = try @after_settings(settings[..settings.size - 1])
+  if last is :thickness(_) and @material is :polarizer { return none }
+
+  Disk {
+    material: if last is :thickness(thickness) { :crystal(thickness) } else { earlier.material },
+    area: if last is :panes(area) { area } else { earlier.area },
+    start: if last is :angle(start) { start } else { earlier.start },
+    gear: if last is :gear(gear) { gear } else { earlier.gear },
   }
 }
 

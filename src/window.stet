@@ -145,7 +145,15 @@ pub fn Window.add(edit self, disk: Disk, place: Place = :last) -> Layer {
   }
 
   layer = Layer { id: @next_id, disk }
-  @layers = within_limit(inserted(copy @layers, layer, place))
+  layers = inserted(copy @layers, layer, place)
+
+  // Only the panes that the disk lies over gain a layer.
+  prove every pane in panes.all {
+    layers.count(each => each.disk.area.covers(pane))
+      == @layers.count(each => each.disk.lies_over(pane)) + if disk.lies_over(pane) { 1 } else { 0 }
+  }
+
+  @layers = within_limit(layers)
   @next_id += 1
   layer
 }
@@ -157,11 +165,13 @@ pub fn Window.adjust(edit self, id: Int, settings: [Setting]) -> Layer {
       and @layers == (old @layers).map(layer => if layer.id == id { result } else { layer })
   }
 
+  // The disk gets each setting in turn, and that's only refused if it can't be or doesn't fit.
+  claim if succeeds { (old self).disk_after(id, settings) == result.disk }
+  claim succeeds == (old self).can_adjust(id, settings)
+
   at = position(@layers, id)
   var layers = @layers
-  for setting in settings {
-    layers[at].disk = layers[at].disk.adjusted(setting) else fail Refusal.not_a_crystal
-  }
+  layers[at].disk = layers[at].disk.adjusted(settings) else fail Refusal.not_a_crystal
 
   @layers = within_limit(layers)
   @layers[at]
@@ -201,6 +211,20 @@ spec fn Window.can_add(self, disk: Disk, place: Place) -> Bool {
   @has_place(place) and every pane in panes.all {
     if disk.lies_over(pane) { @layers.count(layer => layer.disk.lies_over(pane)) < 8 }
   }
+}
+
+spec fn Window.can_adjust(self, id: Int, settings: [Setting]) -> Bool {
+  disk = @disk_after(id, settings) else return false
+  every pane in panes.all {
+    if disk.lies_over(pane) {
+      @layers.count(layer => layer.id != id and layer.disk.lies_over(pane)) < 8
+    }
+  }
+}
+
+spec fn Window.disk_after(self, id: Int, settings: [Setting]) -> Disk? {
+  at = try @layers.find_where(layer => layer.id == id)
+  @layers[at].disk.after_settings(settings)
 }
 
 spec fn Window.has_place(self, place: Place) -> Bool {

@@ -58,6 +58,19 @@ test "a full pane takes no more disks, but its own can still be changed" {
   expect window.move(1, :last).id == 1
 }
 
+test "a setting that's given twice takes its last value, and only that has to fit" {
+  var window = Window()
+  for _ in 0..8 { _ = window.add(polarizer("b2")) }
+  id = window.add(polarizer("c2")).id
+  settings: List<Setting> = [
+    :panes(polarizer("b2").area),
+    :angle(1),
+    :panes(polarizer("d2").area),
+    :angle(2),
+  ]
+  expect window.adjust(id, settings).disk == Disk { ..polarizer("d2"), start: 2 }
+}
+
 test "a disk between crossed polarizers lights only the panes that it covers" {
   var window = Window()
   _ = window.add(polarizer("a1-f4"))
