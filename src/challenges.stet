@@ -1,10 +1,10 @@
 // The endless series of challenges. Each comes with a stack of disks that meets it.
 import random
-import ./attempt { Attempt, Sequence }
+import ./attempt { Attempt, Sequence, ends_in_order }
 import ./color { Color, film_of }
 import ./disks { Disk, Material, max_thickness }
 import ./panes { Area, Pane }
-import ./turning { Angle, Gear, still }
+import ./turning { Angle, Gear, cycle, still }
 import ./window { max_layers }
 
 pub type Number = Int where it >= 1
@@ -16,12 +16,21 @@ pub type Challenge {
   pub readonly tip: Text?,
 }
   claim @recipe.size <= max_layers and meets(@recipe, @colors)
+  claim every part in @recipe { part.lies_over(@pane) }
 
 // Whether a stack that's left to turn shows these colors in order.
 pub fn meets(stack: [Disk], colors: Sequence) -> Bool {
+  claim result == any count in 0..=2 * cycle {
+    ends_in_order((film_of(stack) + film_of(stack))[..count], colors, colors.size)
+  }
+
   film = film_of(stack)
+  two_cycles = film + film
   var trial = Attempt(colors)
-  for color in film + film {
+  for at, color in two_cycles {
+    invariant trial.wanted == colors and trial.seen == two_cycles[..at]
+    invariant every count in 0..=at { not ends_in_order(two_cycles[..count], colors, colors.size) }
+
     trial.see(color)
     if trial.is_met() { return true }
   }
@@ -32,7 +41,8 @@ pub fn meets(stack: [Disk], colors: Sequence) -> Bool {
 // This is the only way that a challenge is made.
 fn checked(pane: Pane, colors: List<Color>, recipe: List<Disk>, tip: Text? = none) -> Challenge? {
   sequence = try Sequence.of(colors)
-  if recipe.size > max_layers or not meets(recipe, sequence) { return none }
+  fits = recipe.size <= max_layers and recipe.all(part => part.area.covers(pane))
+  if not fits or not meets(recipe, sequence) { return none }
   Challenge { pane, colors: sequence, recipe, tip }
 }
 

@@ -1,6 +1,7 @@
 import codec
 import sha256
 import ./color { color_of }
+import ./round { Round }
 import ./window { Window }
 
 // This plays the recipe in a real window, and reads its colors without the judge's help.
@@ -20,6 +21,14 @@ test "a challenge's recipe shows its colors in its pane" {
     .has(true)
 }
 
+// A recipe is only checked from beat 0, but players may finish building it at any beat.
+test "the judge passes any challenge's recipe, whenever it's built" (number: Number, start: u16) {
+  var posted = Round(number), window = Window()
+  for part in posted.challenge.recipe { _ = window.add(part) }
+  for elapsed in 0..2 * cycle { posted.observe(window, (start + elapsed) % cycle) }
+  expect posted.attempt.is_met()
+}
+
 test "any number gives a challenge, and always the same one" (number: Number) {
   expect numbered(number) == numbered(number)
 }
@@ -34,6 +43,8 @@ test "challenges vary, get longer and move about" {
 
 test "a challenge that its recipe doesn't meet is never made" {
   expect checked(c2, [:black, :red], numbered(1).recipe) is none
+  expect checked(d2, [:black, :gray], numbered(1).recipe) is none
+  expect checked(c2, [:black, :gray], numbered(1).recipe) is not none
 }
 
 // ## What a saved number means

@@ -35,6 +35,9 @@ pub fn color_of(beam: Beam) -> Color {
 
 // The stack's color at each beat of a cycle.
 pub fn film_of(stack: [Disk]) -> List<Color> {
+  claim result.size == 288
+  claim every beat in 0..288 { result[beat] == color_of(beams.shine(stack, beat)) }
+
   List.filled_by(cycle, beat => color_of(beams.shine(stack, beat)))
 }
 
