@@ -48,6 +48,17 @@ pub spec fn Disk.after_settings(self, settings: [Setting]) -> Disk? {
 
 pub fn Disk.angle_at(self, beat: Beat) -> Angle { @gear.angle_at(@start, beat) }
 
+// A disk begins at its own angle, and only its own gear turns it.
+pub proof fn turns_with_its_gear(disk: Disk, beat: Beat, next: Beat) {
+  require next == beat + 1
+
+  spec steps = if next % disk.gear.beats == 0 { disk.gear.steps } else { 0 }
+  claim disk.angle_at(0) == disk.start
+  claim disk.angle_at(next) == (disk.angle_at(beat) + steps).floor_mod(24)
+
+  turning.turns_in_whole_steps(disk.gear, disk.start, beat, next)
+}
+
 // Claims use this in place of `Area.covers`, so that a slip there can't change them too.
 pub spec fn Disk.lies_over(self, pane: Pane) -> Bool {
   is_beside = pane.column < @area.first.column or pane.column > @area.last.column
