@@ -11,10 +11,13 @@
 4. A challenge is met only when its colors have appeared in order.
 5. Every challenge that's posted can be met.
 6. A change that I was told is made is never lost, and one that's refused changes nothing.
+7. No pane has over eight layers, and a disk's number is never used again.
+8. A challenge's number always stands for the same pane and colors, since only the number is saved.
 
 ## Other rules
 - A disk's angle is where it stands at beat 0, whenever it was added, so two disks with one gear stay in step.
-- A gear is up to 6 steps either way, once in 1 to 4 beats. A disk overlaps any rectangle of panes. Its number is never used again.
+- A gear is up to 6 steps either way, once in 1 to 4 beats. A disk overlaps any rectangle of panes.
+- If a command gives a setting twice, the last one counts.
 - Sunlight is unpolarized, and the disks are perfect: a crystal absorbs nothing.
 - A color is named by the shade that's shown. Under about 4% of sunlight in all three colors is black, and the half that one polarizer passes is still white.
 - The pane is judged once a beat, so a change that's undone within one beat isn't seen.
