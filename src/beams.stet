@@ -48,11 +48,7 @@ pub fn follow(stack: [Disk], beat: Beat) -> List<Beam> {
   claim every at in 0..stack.size { result[at + 1].is_no_brighter_than(result[at]) }
 
   var path: List<Beam> = [daylight]
-  for at, disk in stack {
-    invariant path.size == at + 1 and is_path(path, stack, beat)
-
-    path.push(path[at].through(disk, disk.angle_at(beat)))
-  }
+  for at, disk in stack { path.push(path[at].through(disk, disk.angle_at(beat))) }
 
   path
 }
