@@ -316,6 +316,32 @@ test "a shutdown doesn't wait for an idle player" {
   })
 }
 
+// ## The order of the news
+
+test "a player hears of an earlier change before their own is confirmed" {
+  with_server(() => {
+    _ = send("ann", "name ann\nadd polarizer a1")
+    _ = receive("bo")
+    set_disk_fault(:slow(2s))
+    _ = send("ann", "set 1 angle 15")
+    _ = send("bo", "set 1 angle 30")
+    wait(10s)
+    expect receive("bo") == "* ann set #1 polarizer a1 angle 15\nYou set #1 polarizer a1 angle 30\n"
+  })
+}
+
+test "disks that are added at once are announced in the order of their numbers" {
+  with_server(() => {
+    _ = receive("onlooker")
+    _ = simulate(only: [], () => {
+      tasks.map_index(4, at => send("player-{at}", "name ann\nadd polarizer a1"))
+    })
+
+    expect receive("onlooker")
+      == List.filled_by(4, at => "* ann added #{at + 1} polarizer a1 angle 0\n").join("")
+  })
+}
+
 // ## Challenges
 
 const first_answer = "add polarizer c2\nadd polarizer c2 gear +1\nadd polarizer c2 angle 90"
