@@ -342,6 +342,53 @@ test "disks that are added at once are announced in the order of their numbers" 
   })
 }
 
+// Each of these can undo another, or be refused because of one.
+table Change | line: Str {
+  add        | "add polarizer b1"
+  turn       | "set 1 angle 15"
+  turn_back  | "set 1 angle 0"
+  turn_added | "set 2 angle 30"
+  move       | "move 1 after 2"
+  remove     | "remove 2"
+}
+
+// The changes that a player named ann was told of, whether they were her own or another ann's.
+fn story_in(heard: Str) -> List<Text> {
+  changes = heard.lines().filter(line => not line.starts_with("Sorry:"))
+  changes.map(line => "{line.trim_prefix("You ").trim_prefix("* ann ")}")
+}
+
+// The disks that a player would believe in after this story, sorted by number.
+fn disks_after(story: [Text]) -> List<Text> {
+  var disks: List<Text> = ["#1 polarizer a1 angle 0"]
+  for line in story {
+    [verb, id, ..] = line.words().list() else panic("that isn't a change")
+    disks.retain(disk => not disk.starts_with("{id} "))
+    if verb != "removed" { disks.push(line.trim_prefix("{verb} ")) }
+  }
+
+  disks.sorted()
+}
+
+test "however changes race, all hear one story, and it ends as the window is" (
+  changes: [[Change; 2]; 4],
+  sync_ms: u8,
+) {
+  with_server(() => {
+    _ = send("builder", "add polarizer a1")
+    for at in 0..changes.size { _ = send("player-{at}", "name ann") }
+    set_disk_fault(:slow(Duration.from_ms(sync_ms)), optional: true)
+    replies = tasks.map_index(changes.size, at => {
+      send("player-{at}", changes[at].map(change => change.line).join("\n"))
+    })
+
+    wait(5s)
+    story = story_in(receive("builder"))
+    for at, reply in replies { expect story_in(reply + receive("player-{at}")) == story }
+    expect disks_after(story).join("\n") == send("builder", "disks").lines().sorted().join("\n")
+  })
+}
+
 // ## Challenges
 
 const first_answer = "add polarizer c2\nadd polarizer c2 gear +1\nadd polarizer c2 angle 90"
