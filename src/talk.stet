@@ -41,7 +41,9 @@ pub fn handle_connection(edit connection: listener.Connection) {
       continue
     }
 
-    connection.send(commands.run(edit player, command))
+    // Others' changes may be saved while this one waits, and those have to be heard of first.
+    reply = commands.run(edit player, command)
+    connection.send(take_news(edit player) + reply)
     if command is :quit { return }
   }
 }
@@ -56,16 +58,20 @@ fn has_updates(player: Player) -> Bool {
 // Returns what the player should be sent without asking, and counts it as sent. A watcher who
 // falls behind skips to the latest beat.
 fn take_updates(edit player: Player) -> Text {
-  (news, notice_count, beat) =
-    shared_state.read(Live, now => (now.news_for(player), now.notice_count, now.beat))
-  player.next_notice = notice_count
-
+  news = take_news(edit player)
+  beat = stage.current_beat()
   style = player.style
   edit watch = player.watch else return news
   if not news.is_empty() { watch.lines_to_erase = 0 }  // The news has to stay on the screen.
   if watch.last_shown == beat { return news }
   watch.last_shown = beat
   news + next_frame(edit watch, beat, style)
+}
+
+fn take_news(edit player: Player) -> Text {
+  (news, notice_count) = shared_state.read(Live, now => (now.news_for(player), now.notice_count))
+  player.next_notice = notice_count
+  news
 }
 
 fn next_frame(edit watch: Watch, beat: Beat, style: Style) -> Text {
