@@ -378,8 +378,9 @@ test "however changes race, all hear one story, and it ends as the window is" (
     _ = send("builder", "add polarizer a1")
     for at in 0..changes.size { _ = send("player-{at}", "name ann") }
     set_disk_fault(:slow(Duration.from_ms(sync_ms)), optional: true)
-    replies = tasks.map_index(changes.size, at => {
-      send("player-{at}", changes[at].map(change => change.line).join("\n"))
+    lines = changes.map(own => own.map(change => change.line).join("\n"))
+    replies = simulate(only: [], () => {
+      tasks.map_index(lines.size, at => send("player-{at}", lines[at]))
     })
 
     wait(5s)
