@@ -1,5 +1,6 @@
 // Carries out players' commands. A change gets its reply only once it's safely on disk.
 import error
+import semaphore { Semaphore }
 import server/rate
 import server/rules
 import server/saved_state
@@ -13,6 +14,12 @@ import ./window { Layer, Refusal, Window, max_layers }
 
 // Each change is written to disk and told to everyone, so one address can't make them without end.
 const change_pace = rate.Rate { name: "changes", n: 10, per: 1s, burst: 500 }
+
+const not_saved: Str = "Sorry: That couldn't be saved. Try again later.\n"
+
+// A change holds the one permit from its save to its announcement, so that the news is in the order
+// that the changes were made.
+pub shared port Turn = Semaphore
 
 // Returns the reply, which is whole lines.
 pub fn run(edit player: Player, command: Command) -> Text {
@@ -69,12 +76,22 @@ fn change(
     return "Sorry: That's too many changes at once. Wait a moment.\n"
   }
 
+  semaphore.with_permit(Turn, () => save_and_announce(player, verb, apply)) catch _ { not_saved }
+}
+
+fn save_and_announce(
+  player: Player,
+  verb: Str,
+  apply: pure fn(edit Window) -> Layer fails Refusal uses nothing,
+) -> Text {
+  claim result.starts_with("You ") == (saved_state.Database.change returned _)
+
   layer = database.change(rules.no_caller(), (state, _) => apply(edit state.window)) catch e {
     match e {
       Refusal(refusal) => return "Sorry: {explain(refusal)}\n"
       error.Error(failure) => {
         Log.line("can't save a change: {failure}")
-        if failure.had_no_effect() { return "Sorry: That couldn't be saved. Try again later.\n" }
+        if failure.had_no_effect() { return not_saved }
         return "Sorry: That may not have been saved. Check with `disks`.\n"
       }
     }

@@ -3,12 +3,14 @@
 // The Turning Filter Window, a game for any line-by-line client. README.md says how to play.
 import cli
 import net
+import semaphore { Semaphore }
 import system
 import tasks
 import server/listener
 import server/rules
 import server/saved_state
 import ./clockwork
+import ./commands { Turn }
 import ./round { Round }
 import ./stage { Live, Stage }
 import ./state { State, database }
@@ -20,6 +22,11 @@ import ./welcome
 claim never uses Stage.advance except [clockwork.run]
 claim never uses Stage.begin_round except [clockwork.run]
 claim never uses State.pass_challenge except [clockwork.run]
+
+// A change is only announced in the turn that saved it.
+claim before stage.announce(_, _) inside semaphore.with_permit {
+  saved_state.Database.change returned _
+}
 
 data Options is cli.Cli {
   listen: net.Address,  // where players connect
@@ -54,7 +61,7 @@ fn main() {
       })
     }
 
-    with Live = stage.new(Round(database.state().challenge)) {
+    with Live = stage.new(Round(database.state().challenge)), Turn = Semaphore(1) {
       database.upkeep().run(() => serve(options.listen))
     }
   }
