@@ -305,6 +305,16 @@ test "a change that can't be saved isn't shown" {
   })
 }
 
+test "a pasted change is confirmed without waiting for the ones after it" {
+  with_server(() => {
+    _ = receive("ann")
+    set_disk_fault(:slow(2s))
+    _ = send("ann", three_disks)
+    wait(2s)
+    expect receive("ann") == "You added #1 polarizer a1 angle 0\n"
+  })
+}
+
 test "a shutdown doesn't wait for an idle player" {
   with_server(() => {
     _ = send("ann", "disks")
