@@ -25,6 +25,11 @@ pub const options: listener.Options = listener.Options {
 }
 
 pub fn handle_connection(edit connection: listener.Connection) {
+  // A command may wait for the disk, so nothing that the player should hear is held back behind it.
+  claim before commands.run(_, _) {
+    after listener.Connection.send(_, _) returned _ { listener.Connection.flush returned _ }
+  }
+
   var player = stage.admit(connection.source())
   connection.send(welcome.greeting + commands.look(player))
   loop {
