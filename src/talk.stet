@@ -34,6 +34,7 @@ pub fn handle_connection(edit connection: listener.Connection) {
   connection.send(welcome.greeting + commands.look(player))
   loop {
     connection.send(take_updates(edit player))
+    connection.flush()
     connection.mark_idle()  // A shutdown doesn't wait for a connection that is between requests.
     line =
       connection.read_line_or(max_line_size, stage.changed, () => has_updates(player)) else continue
