@@ -137,6 +137,14 @@ test "a watcher sees the window repeat, and isn't dropped for saying nothing" {
   })
 }
 
+test "a player who pauses in the middle of a line can finish it" {
+  with_server(() => {
+    _ = write_bytes("ann", "name a", 1s)
+    wait(6m)
+    expect send("ann", "nn") == "You are ann.\n"
+  })
+}
+
 test "a painted frame is drawn over the last one, but not over the news" {
   with_server(() => {
     _ = send("ann", "add polarizer b2\nadd crystal 12 b2 angle 45\nadd polarizer b2 angle 90")
