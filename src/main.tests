@@ -137,11 +137,14 @@ test "a watcher sees the window repeat, and isn't dropped for saying nothing" {
   })
 }
 
-test "a player who pauses in the middle of a line can finish it" {
+test "a player may fall silent at any point, even in the middle of a line" {
+  typed = "\r\nname ann\r"
+  pause_at = each(0..=typed.size)
+  pause = each(6m, 24h)
   with_server(() => {
-    _ = write_bytes("ann", "name a", 1s)
-    wait(6m)
-    expect send("ann", "nn") == "You are ann.\n"
+    _ = write_bytes("ann", typed[..pause_at], 1s)
+    wait(pause)
+    expect send("ann", typed[pause_at..]) == "You are ann.\n"
   })
 }
 
