@@ -337,6 +337,17 @@ test "a shutdown doesn't wait for an idle player" {
   })
 }
 
+test "a line that's never finished doesn't keep a shutdown past its deadline" {
+  with_server(() => {
+    _ = write_bytes("ann", "dis", 1s)
+    since = checkpoint()
+    send_sigterm()
+    expect since.exit_codes() == [0]
+    elapsed_ms = checkpoint().at - since.at
+    expect elapsed_ms <= 4000
+  })
+}
+
 // ## The order of the news
 
 test "a player hears of an earlier change before their own is confirmed" {

@@ -17,7 +17,6 @@ const max_line_size = 256
 
 pub const options: listener.Options = listener.Options {
   idle_timeout: forever,  // A player may only watch. TCP keepalive drops one who has gone.
-  request_read_timeout: 5m,
   shutdown_timeout: 4s,
   files_per_connection: 0,
   memory_per_connection: 64 << 10,
