@@ -348,6 +348,19 @@ test "a line that's never finished doesn't keep a shutdown past its deadline" {
   })
 }
 
+test "a shutdown doesn't say that a disk is saved if it isn't" {
+  with_server(() => {
+    _ = receive("ann")
+    set_disk_fault(:slow(20s))
+    _ = send("ann", "add polarizer a1")
+    send_sigterm()
+    heard = receive("ann")
+    set_disk_fault(:ok)
+    expect disks_after_power_loss() == ["The window has no disks."]
+    expect not heard.contains("Your disks are saved.")
+  })
+}
+
 // ## The order of the news
 
 test "a player hears of an earlier change before their own is confirmed" {
