@@ -212,7 +212,7 @@ const three_disks = "add polarizer a1\nadd crystal 2 b1\nadd polarizer c1"
 // off, or told that it may not have been saved, has been promised neither.
 fn is_truthful(reply: Str, is_kept: Bool) -> Bool {
   answers = reply.lines().filter(line => not line.starts_with("* "))
-  if answers.any(line => line.starts_with("You ")) { return is_kept }
+  if answers.any(line => line.starts_with("You ") or line.contains("are saved")) { return is_kept }
   is_refused = answers.any(line => line.starts_with("Sorry:") and not line.contains("may not have"))
   not (is_refused and is_kept)
 }
@@ -348,16 +348,23 @@ test "a line that's never finished doesn't keep a shutdown past its deadline" {
   })
 }
 
-test "a shutdown doesn't say that a disk is saved if it isn't" {
+test "however far a shutdown lets their changes get, players are answered, and told the truth" {
+  sync_time = each(100ms, 1s, 2s, 3s, 20s)
+  panes = ["a1", "b1", "c1"]
   with_server(() => {
-    _ = receive("ann")
-    set_disk_fault(:slow(20s))
-    _ = send("ann", "add polarizer a1")
+    for pane in panes { _ = receive(pane) }
+    set_disk_fault(:slow(sync_time))
+    replies = tasks.map(panes, pane => send(pane, "add polarizer {pane}"))
     send_sigterm()
-    heard = receive("ann")
+    heard = List.filled_by(panes.size, at => replies[at] + receive(panes[at]))
+
     set_disk_fault(:ok)
-    expect disks_after_power_loss() == ["The window has no disks."]
-    expect not heard.contains("Your disks are saved.")
+    kept = disks_after_power_loss()
+    for at, pane in panes {
+      expect heard[at].count("You added") + heard[at].count("Sorry:") == 1
+      expect heard[at].contains("The hall is closing.")
+      expect is_truthful(heard[at], kept.any(disk => disk.contains(pane)))
+    }
   })
 }
 
