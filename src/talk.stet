@@ -95,7 +95,7 @@ pub fn send_goodbye(socket: net.Conn, reason: listener.EndReason) {
   match reason {
     :full => _ = Net.write(socket, "Sorry: The hall is full. Try again later.\n")
     :too_long => _ = Net.write(socket, "Sorry: That line is too long. Goodbye.\n")
-    :draining => _ = Net.write(socket, "The hall is closing. Your disks are saved.\n")
+    :draining => _ = Net.write(socket, "The hall is closing. Goodbye.\n")
     :idle | :stopped(_) | :closed | :aborted => {}
   }
 }
