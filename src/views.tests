@@ -29,6 +29,14 @@ test "a trace shows how a crystal treats each color" {
   expect light_trace(window, c2, 1, :plain).contains("50% line 0     50% oval 15    50% line 30 ")
 }
 
+test "a disk with a long number is kept apart from its light" {
+  crystal = window_of(["crystal 12 c2 angle 345"]).layers[0].disk
+  var window = Window()
+  for _ in 1..100_000 { _ = window.remove(window.add(crystal).id) }
+  _ = window.add(crystal)
+  expect light_trace(window, c2, 0, :plain).lines()[3].starts_with("#100000 crystal 12 at 345 100%")
+}
+
 test "a film stops where its colors repeat" {
   expect film(window_of([]), c2, :plain) == "c2 is always white\n"
 
