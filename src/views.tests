@@ -37,6 +37,21 @@ test "a disk with a long number is kept apart from its light" {
   expect light_trace(window, c2, 0, :plain).lines()[3].starts_with("#100000 crystal 12 at 345 100%")
 }
 
+test "a trace's columns stay apart and in line, however long a disk's number is" {
+  number = each(10, 10_000, 100_000, 1_000_000)
+  disk = window_of([each("polarizer c2", "crystal 12 c2 angle 345")]).layers[0].disk
+  var window = Window()
+  for _ in 1..number { _ = window.remove(window.add(disk).id) }
+  _ = window.add(disk)
+
+  shown = light_trace(window, c2, 0, :plain)
+  lines = shown.lines()
+  first_ray_at = lines[1].find_bytes(" red") else panic("there's no heading")
+  for line in lines[2..] {
+    expect line[first_ray_at - 1] == ' ' and line[first_ray_at + 3] == '%'
+  }
+}
+
 test "a film stops where its colors repeat" {
   expect film(window_of([]), c2, :plain) == "c2 is always white\n"
 
