@@ -14,7 +14,7 @@ const cell_width = 8
 const tile_width = 10
 const tile_gap = "  "
 const film_width = 6
-const layer_width = 25
+const min_label_width = 25
 const ray_width = 15
 
 // Every pane's color at one beat, and how the challenge stands.
@@ -69,13 +69,17 @@ pub fn glance(window: Window, pane: Pane, beat: Beat, round: Round, style: Style
 
 // The light after each of a pane's layers.
 pub fn light_trace(window: Window, pane: Pane, beat: Beat, style: Style) -> Text {
-  path = beams.follow(window.disks_at(pane), beat)
+  var labels: List<Text> = ["sunlight"], width: Int = min_label_width
+  for layer in window.stack(pane) {
+    label = "#{layer.id} {layer.disk.material.label()} at {degrees(layer.disk.angle_at(beat))} "
+    width = max(width, label.size)
+    labels.push(label)
+  }
+
   var text = "{pane.name()} at beat {beat}, from the sun to your eye\n"
-  text.add(trace_line("", [" red", " green", " blue"], "looks"))
-  text.add(beam_line("sunlight", path[0], style))
-  for at, layer in window.stack(pane) {
-    label = "#{layer.id} {layer.disk.material.label()} at {degrees(layer.disk.angle_at(beat))}"
-    text.add(beam_line(label, path[at + 1], style))
+  text.add(trace_line(" ".repeat(width), [" red", " green", " blue"], "looks"))
+  for at, beam in beams.follow(window.disks_at(pane), beat) {
+    text.add(beam_line(labels[at].pad_end(width), beam, style))
   }
 
   text
@@ -86,7 +90,7 @@ fn beam_line(label: Str, beam: Beam, style: Style) -> Text {
 }
 
 fn trace_line(label: Str, rays: [Text], look: Str) -> Text {
-  "{label.pad_end(layer_width)}{rays.map(ray => ray.pad_end(ray_width)).join("")}{look}\n"
+  "{label}{rays.map(ray => ray.pad_end(ray_width)).join("")}{look}\n"
 }
 
 fn describe_ray(ray: Ray) -> Text {
