@@ -83,6 +83,9 @@ test "a trace of a later cycle is the same, and a film needs no waiting" {
     expect send("ann", "trace b2").starts_with("b2 at beat 0,")
     expect send("ann", "trace b2 at -1").starts_with("Sorry:")
     expect send("ann", "film b2").starts_with("b2 repeats every 12 beats\n")
+
+    wait(2s)
+    expect send("ann", "trace b2") == send("ann", "trace b2 at 2")
   })
 }
 
@@ -105,6 +108,15 @@ test "a flood of changes is refused, and the next can be made a moment later" {
     expect replies.count("You set") >= 499 and replies.contains("too many changes")
     wait(1s)
     expect send("ann", "set 1 angle 30").contains("You set")
+  })
+}
+
+test "a second connection doesn't give an address more changes" {
+  with_server(() => {
+    _ = send("ann", "add polarizer b2")
+    flood = "set 1 angle 15\n".repeat(300).trim_end()
+    expect send("ann", flood).count("You set") == 300
+    expect send("ann-again", flood).contains("too many changes")
   })
 }
 
@@ -480,6 +492,16 @@ test "colors that are set by hand, or shown in another pane, don't meet a challe
     wait(1m)
     expect send("ann", "film c2") == "c2 is always gray\nLeft alone, c2 won't meet the challenge.\n"
     expect send("ann", "challenge").starts_with("Challenge 1: make c2 show black > gray\n")
+  })
+}
+
+test "the hint and the forecast move on with the challenge" {
+  with_server(() => {
+    _ = send("ann", first_answer)
+    wait(5s)
+    expect send("bo", "hint").contains("  crystal 6 d2 angle 0 gear ?\n")
+    expect send("bo", "film d2").ends_with("Left alone, d2 won't meet the challenge.\n")
+    for pane in ["c2", "d3"] { expect not send("bo", "film {pane}").contains("Left alone") }
   })
 }
 
