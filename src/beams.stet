@@ -47,6 +47,11 @@ pub fn follow(stack: [Disk], beat: Beat) -> List<Beam> {
   // No layer ever adds light, in any of the three colors.
   claim every at in 0..stack.size { result[at + 1].is_no_brighter_than(result[at]) }
 
+  // Nor does a crystal take any away.
+  claim every at in 0..stack.size {
+    if stack[at].material is :crystal(_) { result[at].is_no_brighter_than(result[at + 1]) }
+  }
+
   var path: List<Beam> = [daylight]
   for at, disk in stack { path.push(path[at].through(disk, disk.angle_at(beat))) }
 

@@ -27,6 +27,25 @@ pub fn shade_of(beam: Beam) -> Shade {
   Shade { red: level(beam.red.power), green: level(beam.green.power), blue: level(beam.blue.power) }
 }
 
+// Less light is never painted brighter, so no layer even seems to add any.
+pub proof fn less_light_looks_no_brighter(dim: Beam, bright: Beam) {
+  require dim.is_no_brighter_than(bright)
+
+  claim shade_of(dim).red <= shade_of(bright).red
+  claim shade_of(dim).green <= shade_of(bright).green
+  claim shade_of(dim).blue <= shade_of(bright).blue
+
+  level_keeps_order(dim.red.power, bright.red.power)
+  level_keeps_order(dim.green.power, bright.green.power)
+  level_keeps_order(dim.blue.power, bright.blue.power)
+}
+
+proof fn level_keeps_order(less: Power, more: Power) {
+  require less <= more
+
+  claim level(less) <= level(more)
+}
+
 pub fn color_of(beam: Beam) -> Color {
   claim if beam.is_dark() { result == :black }
 

@@ -50,6 +50,13 @@ fn serve(address: net.Address) {
 // The exit code is 2 for a bad option, 3 if the data is in use, 4 if it's damaged, and 1 for any
 // other failure.
 fn main() {
+  // The server begins with the saved challenge, and with none of its colors seen.
+  claim before stage.new(first) {
+    last saved_state.Database<State>.state returned saved
+      and first.number == saved.challenge
+      and first.attempt.seen.is_empty()
+  }
+
   system.private_file_modes()  // so that this machine's other users can't read what it saves
   options = cli.read<Options>("window")
   folder: Path = options.data?.path() else "data"

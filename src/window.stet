@@ -203,6 +203,7 @@ pub fn Window.remove(edit self, id: Int) -> Layer {
   claim if fails { self == old self }
   claim succeeds == (old self).has_disk(id)
   claim @layers == others(old @layers, id)
+  claim if succeeds { result.id == id and (old @layers).has(result) }
 
   @layers.remove(position(@layers, id))
 }
