@@ -317,6 +317,25 @@ test "a removed disk's number isn't used again, however the server restarts" {
   })
 }
 
+// The server wrote this folder before Window had its claims. Only its padding has been cut.
+const first_layout = embed "../test/first_layout/"
+
+test "a window that was saved in the first layout still loads" {
+  paths = first_layout.map(file => "data/{file.0}")
+  files = List.filled_by(paths.size, at => (paths[at][..], first_layout[at].1[..]))
+  scenarios.run(main, settings: ["--listen", "127.0.0.1:8090"], files: files, () => {
+    expect send("ann", "disks") == """
+      #4 crystal 12 a3-f4 angle 345 gear -6/4
+      #1 polarizer c2 angle 0
+      #2 polarizer c2 angle 0 gear +1
+      #3 polarizer c2 angle 90
+
+      """
+    expect send("ann", "challenge").starts_with("Challenge 2:")
+    expect send("ann", "add polarizer a1") == "You added #6 polarizer a1 angle 0\n"
+  })
+}
+
 test "a change that can't be saved isn't shown" {
   with_server(() => {
     set_disk_fault(:full)
