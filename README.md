@@ -53,27 +53,31 @@ A challenge's colors have to appear in order. Other colors may come between, but
 ## What's proved
 
 **Light**
-- No layer adds any red, green or blue light, even by rounding.
+- No layer adds any red, green or blue light, even by rounding, and less light never has a brighter shade. A crystal takes none away.
 - A pane's stack is just the disks that lie over it, in the window's order.
 - Two crossed polarizers with nothing between them in a pane let no light at all through it, and its color is black. That holds whatever else is in the stack, and whatever comes between them on other panes.
 - At each beat, a disk turns by its gear's whole steps or stays still, and an untouched window gives exactly the same light 288 beats later.
 
-These stop at the light and the name "black". Code that darkened every pane would keep them too, so how much light gets through, and what players are shown, are only tested.
+These stop at the light, its shade and the name "black". Polarizers that were too dark would keep them too, so how much light a polarizer passes, and what players are shown, are only tested.
 
 **Changes**
 - No pane has over eight layers, and no two disks have the same number. No saved change gives out a removed disk's number again.
 - Adding, setting, moving or removing a disk does what was asked to that disk, and leaves the others as they were, in the same order.
 - The window only refuses a change that names a disk that isn't there, overfills a pane, moves a disk beside itself or gives a polarizer a thickness. That leaves it as it was.
-- A change is confirmed and announced only after the store has said that it's saved.
+- A change is confirmed and announced only after the store has said that it's saved, and is only announced in the turn that saved it.
 
-These start from a command that has been parsed, and stop at the store's word, which the proofs take on trust. Reading a player's line, and passing it to the right change, are only tested.
+These start from a command that has been parsed, and stop at the store's word, which the proofs take on trust. Reading a player's line, and passing it to the right change, are only tested. So is that changes take their turns one at a time, and that every player hears of them in the order that they were made.
 
 **Challenges**
 - The judge calls a challenge met exactly when it has seen the challenge's colors in order, with none of them out of turn. Other colors may come between. Until then, it forgets what it has seen if the pane's disks differ from one beat to the next.
 - Each turn of the gears moves on by one beat, from 287 to 0 too, where no pane's light jumps. Until the challenge is met, the judge is shown the saved window's pane at that same beat, once. Only the clockwork calls for a turn, and no other method of the shared `Stage` moves the beat or shows the judge a color.
 - A challenge is saved as met only when the judge has passed the one that's posted. The one that's posted next is the following one, whose number has just been saved, and it starts with no colors seen.
+- The server starts with the saved challenge, and with no colors seen.
 
-These say when a challenge may be passed. They stop at the shared memory, so that the round that's read from it is the posted one is only tested. So is that a met challenge is then saved and announced, that the gears turn once a second, and that a restart posts the saved challenge.
+These say when a challenge may be passed. They stop at the shared memory, so that the round that's read from it is the posted one is only tested. So is that a met challenge is then saved and announced, and that the gears turn once a second.
+
+**Replies**
+- A player's command isn't run until the replies to their earlier ones have been sent.
 
 **Checked at run time**
 - Before a challenge is posted, it's played on a stack of up to eight disks over its pane. It's proved that no challenge skips that check, and that the check passes only if the colors come in order within two cycles from beat 0.
@@ -85,4 +89,6 @@ These say when a challenge may be passed. They stop at the shared memory, so tha
 - The light follows real optics, against Jones calculus in floats, and the other colors have the right names.
 - A challenge is always found, and its recipe meets it from any beat. The first 300 challenges, and a few later ones, are pinned, so an edit can't change what their saved numbers mean unnoticed.
 - A confirmed `add`, `set`, `move` or `remove` survives failures and a power cut, also when six players act at once. So do a met challenge and the retired disk numbers.
+- A shutdown answers each change that's under way, truthfully.
+- A data folder in the first saved layout still loads.
 - A script runs the built server with every pane full and 300 watchers.
