@@ -77,7 +77,7 @@ These start from a command that has been parsed, and stop at the store's word, w
 These say when a challenge may be passed. They stop at the shared memory, so that the round that's read from it is the posted one is only tested. So is that a met challenge is then saved and announced, and that the gears turn once a second.
 
 **Replies**
-- A player's command isn't run until the replies to their earlier ones have been sent.
+- All that has been written to a player is sent before their next command runs, so a slow save holds back no earlier reply.
 
 **Checked at run time**
 - Before a challenge is posted, it's played on a stack of up to eight disks over its pane. It's proved that no challenge skips that check, and that the check passes only if the colors come in order within two cycles from beat 0.

@@ -35,9 +35,10 @@ pub proof fn less_light_looks_no_brighter(dim: Beam, bright: Beam) {
   claim shade_of(dim).green <= shade_of(bright).green
   claim shade_of(dim).blue <= shade_of(bright).blue
 
+  // One curve gives the level of red
   level_keeps_order(dim.red.power, bright.red.power)
-  level_keeps_order(dim.green.power, bright.green.power)
-  level_keeps_order(dim.blue.power, bright.blue.power)
+  level_keeps_order(dim.green.power, bright.green.power)  // and green
+  level_keeps_order(dim.blue.power, bright.blue.power)    // and blue
 }
 
 proof fn level_keeps_order(less: Power, more: Power) {
