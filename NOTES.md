@@ -1,12 +1,7 @@
 # Notes
 
 ## Open questions
-- **What may come between a challenge's colors?** The window goes round and round, so if anything could, every order would be met sooner or later. So other colors may come between, but one of the challenge's own that's out of turn starts it over.
-- **Who may change a disk?** SPEC.md only says that anyone can add one. There are no accounts, so anyone may also change or remove any disk, or the window would fill up for good.
-- **May a challenge's colors be set by hand?** They can't be now, since any change to the pane's disks starts it over. So a still polarizer that turns a black c2 gray doesn't meet "black > gray". If it did, no challenge would need gears.
-- **Should a change that's undone within one beat start a challenge over?** It doesn't now, though `look` can show its color. The alternative is to judge the pane at each change too.
-- **Should the gears turn while a met challenge is being saved?** They wait now, so a disk that hangs then stops the window. Otherwise they'd turn, with the old challenge still posted.
-- **Who gives way when the hall is full?** Nobody now: a silent player keeps their place, and a newcomer is turned away. One Internet address may hold half of the places, and one on a private network all of them. The alternatives are a lower limit for each address, or dropping silent players.
+- **Should installing an unchanged draft in the challenge's pane start it over?** It does now if one of the pane's disks was a block, since its copy covers just that pane, and `set ID panes` has always started a challenge over. The alternative is for the judge to ignore a disk's panes, as `install` does, and then `set ID panes` would stop counting too.
 
 ## Rules that must always hold
 1. No layer ever adds light.
@@ -18,6 +13,10 @@
 7. No pane has over eight layers, and a disk's number is never used again.
 8. A challenge's number always stands for the same pane and colors, since only the number is saved.
 9. Every player hears of changes in the order that they were made, their own included.
+10. Until it's installed, nothing I do in a draft changes the window, the challenge or what anyone else sees.
+11. After an install, its pane gives exactly the draft's light at every beat, and every other pane exactly the light it gave before.
+12. An install happens whole or not at all, even in a race or a power cut, and without `anyway` never replaces a stack that differs from when the draft began.
+13. At a hole, a disk is absent for every rule: light, traces, crossed polarizers and the eight layers.
 
 ## Other rules
 - A disk's angle is where it stands at beat 0, whenever it was added, so two disks with one gear stay in step.
@@ -26,12 +25,19 @@
 - Sunlight is unpolarized, and the disks are perfect: a crystal absorbs nothing.
 - A color is named by the shade that's shown. Under about 4% of sunlight in all three colors is black, and the half that one polarizer passes is still white.
 - `film` goes by the colors' names, so a pane that's "always gray" may still brighten and dim.
-- The pane is judged once a beat, so a change that's undone within one beat isn't seen.
+- Anyone may change or remove any disk.
+- Other colors may come between a challenge's, but one of its own that's out of turn starts it over.
+- A challenge's colors can't be set by hand, since a change to its pane's disks starts it over. Cutting or filling a hole in another pane isn't such a change.
+- The pane is judged once a beat, so a change that's undone within one beat doesn't start a challenge over, though `look` can show its color.
 - Challenges never end and can't be skipped. They're the same on every server, are always in row 2 or 3, and grow from two colors to five.
 - A restart keeps the disks and the challenge's number. It begins again at beat 0, with none of the challenge's colors seen.
 - A challenge is announced as met only once that's saved. The gears wait for that save.
 - Names are 1 to 20 letters and digits, in lower case. They're only labels, so two players may have the same one.
 - Lines of news begin with `* `, and refusals with `Sorry: `. A player who falls over 200 lines of news behind is told that they missed some, and a slow watcher skips beats.
 - A mistyped command keeps the connection open. A line of over 256 bytes closes it, as does one that begins an HTTP request, or not reading for a minute once output has backed up. Silence doesn't, even in the middle of a line. A last line with no newline is ignored.
+- When the hall is full, a silent player keeps their place, and a newcomer is turned away. One Internet address may hold half of the places, and one on a private network all of them.
 - One address may make 500 changes at once, and then 10 a second. Changes are saved one at a time, so a slow disk makes everyone's wait.
 - If the disk fails or a shutdown runs out of time during a save, the player is told that the change may not have been saved, and nobody else is told of it.
+- `install` compares the pane with how it was when the draft began, even for an empty draft, so a change that has since been undone doesn't stop it. Gears are compared as they were given, so `0/2` differs from `0`.
+- An install that's refused because its pane has changed counts against the limit on changes, as any change that the window refuses does.
+- After an install that may not have been saved, the player is told to install again, since `disks` would show their draft.
