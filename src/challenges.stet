@@ -3,7 +3,7 @@ import random
 import ./attempt { Attempt, Sequence, ends_in_order }
 import ./color { Color, film_of }
 import ./disks { Disk, Material, max_thickness }
-import ./panes { Area, Pane }
+import ./panes { Pane }
 import ./turning { Angle, Gear, cycle, still }
 import ./window { max_layers }
 
@@ -59,7 +59,7 @@ pub fn numbered(number: Number) -> Challenge {
 }
 
 fn disk(pane: Pane, material: Material, start: Angle = 0, gear: Gear = still) -> Disk {
-  Disk { material, area: Area { first: pane, last: pane }, start, gear }
+  Disk { material, area: pane.area(), start, gear }
 }
 
 // ## The first challenges, which teach the game

@@ -18,6 +18,9 @@ pub fn column_name(column: Column) -> Text { "{Char(u8('a' + column))}" }
 
 pub fn Pane.name(self) -> Text { "{column_name(@column)}{@row + 1}" }
 
+// The block that's just this pane.
+pub fn Pane.area(self) -> Area { Area { first: self, last: self } }
+
 pub fn Area.name(self) -> Text {
   if @first == @last { @first.name() } else { "{@first.name()}-{@last.name()}" }
 }

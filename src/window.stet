@@ -9,15 +9,28 @@ import ./turning { Beat, cycle }
 
 pub const max_layers = 8
 
-// A disk in the window, with the number that players call it by.
-pub data Layer { id: Int, disk: Disk }
+// A disk in the window, with the number that players call it by, and the panes that have been cut
+// out of it. The holes aren't part of the Disk, since the judge compares a pane's Disks, and a hole
+// in another pane mustn't start its challenge over.
+pub data Layer { id: Int, disk: Disk, holes: List<Pane> = [] }
 
-pub fn Layer.describe(self) -> Text { "#{@id} {@disk.describe()}" }
+fn Layer.covers(self, pane: Pane) -> Bool { @disk.area.covers(pane) and not @holes.has(pane) }
+
+// Claims use this in place of `Layer.covers`, so that a slip there can't change them too.
+spec fn Layer.lies_over(self, pane: Pane) -> Bool { @disk.lies_over(pane) and not @holes.has(pane) }
+
+pub fn Layer.describe(self) -> Text {
+  whole = "#{@id} {@disk.describe()}"
+  if @holes.is_empty() { return whole }
+
+  row_by_row = panes.all.filter(pane => @holes.has(pane))
+  "{whole} except {row_by_row.map(pane => pane.name()).join(" ")}"
+}
 
 // The layers are in the order that light meets them. A pane's stack is those that cover it.
 pub type Window { pub readonly layers: List<Layer> = [], next_id: Int = 1 }
   // No pane has over eight layers.
-  claim every pane in panes.all { @layers.count(layer => layer.disk.area.covers(pane)) <= 8 }
+  claim every pane in panes.all { @layers.count(layer => layer.covers(pane)) <= 8 }
   // Each disk has a number of its own, and none has one that's still to be given out.
   // allow(slow-guard): a window holds at most 192 disks.
   claim every at in 0..@layers.size {
@@ -56,9 +69,7 @@ pub proof fn a_retired_number_stays_retired(earlier: Window, later: Window, id: 
 
 // ## One pane
 
-pub fn Window.stack(self, pane: Pane) -> List<Layer> {
-  @layers.filter(layer => layer.disk.area.covers(pane))
-}
+pub fn Window.stack(self, pane: Pane) -> List<Layer> { @layers.filter(layer => layer.covers(pane)) }
 
 pub fn Window.disks_at(self, pane: Pane) -> List<Disk> {
   claim result == disks_over(@layers, pane)
@@ -71,7 +82,7 @@ pub fn Window.disks_at(self, pane: Pane) -> List<Disk> {
 spec fn disks_over(layers: [Layer], pane: Pane) -> [Disk] {
   last = layers.last() else return []
   earlier = disks_over(layers[..layers.size - 1], pane)
-  if last.disk.lies_over(pane) { earlier + [last.disk] } else { earlier }
+  if last.lies_over(pane) { earlier + [last.disk] } else { earlier }
 }
 
 pub fn Window.light_at(self, pane: Pane, beat: Beat) -> Beam { beams.shine(@disks_at(pane), beat) }
@@ -91,8 +102,8 @@ pub proof fn crossed_polarizers_are_black(
 
   require one.material == :polarizer and other.material == :polarizer
   require light.are_crossed(one.angle_at(beat), other.angle_at(beat))
-  require one.lies_over(pane) and other.lies_over(pane)
-  require every at in first + 1..second { not window.layers[at].disk.lies_over(pane) }
+  require window.layers[first].lies_over(pane) and window.layers[second].lies_over(pane)
+  require every at in first + 1..second { not window.layers[at].lies_over(pane) }
 
   claim window.light_at(pane, beat).is_dark()
   claim color_of(window.light_at(pane, beat)) == :black
@@ -104,9 +115,9 @@ pub proof fn crossed_polarizers_are_black(
 
 proof fn are_neighbors_in_pane(layers: [Layer], pane: Pane, first: Size, second: Size) {
   require first < second and first < layers.size
-  require layers[first].disk.lies_over(pane)
-  require if second < layers.size { layers[second].disk.lies_over(pane) }
-  require every at in first + 1..min(second, layers.size) { not layers[at].disk.lies_over(pane) }
+  require layers[first].lies_over(pane)
+  require if second < layers.size { layers[second].lies_over(pane) }
+  require every at in first + 1..min(second, layers.size) { not layers[at].lies_over(pane) }
 
   spec stack = disks_over(layers, pane)
   spec place = disks_over(layers[..first], pane).size
@@ -139,6 +150,7 @@ pub fn Window.add(edit self, disk: Disk, place: Place = :last) -> Layer {
   claim succeeds == (old self).can_add(disk, place)
   claim if succeeds {
     result.disk == disk
+      and result.holes.is_empty()
       and not (old self).has_disk(result.id)
       and stands_at(@layers, result, place)
       and others(@layers, result.id) == old @layers
@@ -149,8 +161,8 @@ pub fn Window.add(edit self, disk: Disk, place: Place = :last) -> Layer {
 
   // Only the panes that the disk lies over gain a layer.
   prove every pane in panes.all {
-    layers.count(each => each.disk.area.covers(pane))
-      == @layers.count(each => each.disk.lies_over(pane)) + if disk.lies_over(pane) { 1 } else { 0 }
+    layers.count(each => each.covers(pane))
+      == @layers.count(each => each.lies_over(pane)) + if disk.lies_over(pane) { 1 } else { 0 }
   }
 
   @layers = within_limit(layers)
@@ -166,12 +178,13 @@ pub fn Window.adjust(edit self, id: Int, settings: [Setting]) -> Layer {
   }
 
   // The disk gets each setting in turn, and that's only refused if it can't be or doesn't fit.
-  claim if succeeds { (old self).disk_after(id, settings) == result.disk }
+  claim if succeeds { (old self).layer_after(id, settings) == result }
   claim succeeds == (old self).can_adjust(id, settings)
 
   at = position(@layers, id)
   var layers = @layers
   layers[at].disk = layers[at].disk.adjusted(settings) else fail Refusal.not_a_crystal
+  if settings.any(setting => setting is :panes(_)) { layers[at].holes = [] }
 
   @layers = within_limit(layers)
   @layers[at]
@@ -210,22 +223,25 @@ pub fn Window.remove(edit self, id: Int) -> Layer {
 
 spec fn Window.can_add(self, disk: Disk, place: Place) -> Bool {
   @has_place(place) and every pane in panes.all {
-    if disk.lies_over(pane) { @layers.count(layer => layer.disk.lies_over(pane)) < 8 }
+    if disk.lies_over(pane) { @layers.count(layer => layer.lies_over(pane)) < 8 }
   }
 }
 
 spec fn Window.can_adjust(self, id: Int, settings: [Setting]) -> Bool {
-  disk = @disk_after(id, settings) else return false
+  adjusted = @layer_after(id, settings) else return false
   every pane in panes.all {
-    if disk.lies_over(pane) {
-      @layers.count(layer => layer.id != id and layer.disk.lies_over(pane)) < 8
+    if adjusted.lies_over(pane) {
+      @layers.count(layer => layer.id != id and layer.lies_over(pane)) < 8
     }
   }
 }
 
-spec fn Window.disk_after(self, id: Int, settings: [Setting]) -> Disk? {
+// A disk keeps its holes, unless it's given panes.
+spec fn Window.layer_after(self, id: Int, settings: [Setting]) -> Layer? {
   at = try @layers.find_where(layer => layer.id == id)
-  @layers[at].disk.after_settings(settings)
+  disk = try @layers[at].disk.after_settings(settings)
+  keeps_holes = every setting in settings { setting is not :panes(_) }
+  if keeps_holes { Layer { id, disk, holes: @layers[at].holes } } else { Layer { id, disk } }
 }
 
 spec fn Window.has_place(self, place: Place) -> Bool {
@@ -249,7 +265,7 @@ spec fn others(layers: [Layer], id: Int) -> [Layer] { layers.filter(layer => lay
 // Returns these layers, unless they would overfill a pane.
 fn within_limit(take layers: List<Layer>) -> List<Layer> {
   for pane in panes.all {
-    count = layers.count(layer => layer.disk.area.covers(pane))
+    count = layers.count(layer => layer.covers(pane))
     if count > max_layers { fail Refusal.pane_full(pane) }
   }
 
@@ -271,4 +287,26 @@ fn inserted(take layers: List<Layer>, layer: Layer, place: Place) -> List<Layer>
 
   layers.insert(at, layer)
   layers
+}
+
+// ## Installing
+
+// Makes these disks the pane's whole stack, and returns their numbers. Each disk that lay over the
+// pane gets a hole there, and is removed if that leaves it over no pane.
+pub fn Window.install(edit self, pane: Pane, stack: [Disk]) -> List<Int> {
+  require stack.size <= max_layers and stack.all(disk => disk.area == pane.area())
+
+  kept = @layers.filter_map(layer => layer.cut(pane))
+  added = List.filled_by(stack.size, at => Layer { id: @next_id + at, disk: stack[at] })
+  @layers = kept + added
+  @next_id += stack.size
+  added.map(layer => layer.id)
+}
+
+// What's left of the layer without this pane, if anything is.
+fn Layer.cut(self, pane: Pane) -> Layer? {
+  if not @covers(pane) { return self }
+
+  rest = Layer { ..self, holes: @holes + [pane] }
+  if panes.all.any(other => rest.covers(other)) { rest } else { none }
 }

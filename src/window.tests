@@ -79,3 +79,73 @@ test "a disk between crossed polarizers lights only the panes that it covers" {
   lit = panes.all.filter(pane => color_of(window.light_at(pane, 0)) != :black)
   expect lit.map(pane => pane.name()).join(" ") == "b2 c2 d2 b3 c3 d3"
 }
+
+// ## Holes
+
+fn pane_named(name: Str) -> Pane { panes.parse_pane(name) else panic("bad pane") }
+
+fn Window.clear(edit self, names: Str) {
+  for name in names.words() { _ = @install(pane_named(name), []) }
+}
+
+test "holes are listed row by row, and a disk that's all holes is removed" {
+  var window = Window()
+  _ = window.add(polarizer("a1-b2"))
+  window.clear("a2 b2 c1 b1 a2")
+  expect window.layers[0].describe() == "#1 polarizer a1-b2 angle 0 except b1 a2 b2"
+  window.clear("a1")
+  expect window.layers.is_empty()
+}
+
+test "polarizers that are crossed through a hole are black" {
+  var window = Window()
+  for start in [0, 3, 6] { _ = window.add(Disk { ..polarizer("a1-f4"), start }) }
+  b2 = pane_named("b2")
+  expect window.install(b2, [polarizer("b2"), Disk { ..polarizer("b2"), start: 6 }]) == [4, 5]
+  _ = window.move(4, :before(2))
+  _ = window.move(5, :after(2))
+  expect panes.all.filter(pane => color_of(window.light_at(pane, 0)) == :black) == [b2]
+}
+
+test "a hole takes none of a pane's layers, and only giving its disk panes fills it" {
+  var window = Window()
+  _ = window.add(polarizer("a1-f4"))
+  b2 = pane_named("b2")
+  _ = window.install(b2, List.filled(8, polarizer("b2")))
+  expect window.adjust(1, [:angle(1)]).holes == [b2]
+  expect window.move(1, :last).holes == [b2]
+
+  whole = Setting.panes(polarizer("a1-f4").area)
+  expect window.adjust(1, [whole]) fails :pane_full(Pane { column: 1, row: 1 })
+  _ = window.remove(2)
+  expect window.adjust(1, [whole, :angle(2)]).describe() == "#1 polarizer a1-f4 angle 30"
+}
+
+// The model keeps a stack of numbered disks for each pane, and knows nothing of holes.
+test "installing replaces one pane's stack, as if each pane had its own disks" (
+  start: [Disk; 8],
+  installs: List<(Pane, List<Disk>)>,
+) {
+  var window = Window(), model = Map.of(panes.all, pane => (pane.name(), List<(Int, Disk)>()))
+  for at, disk in start {
+    _ = window.add(disk)
+    for pane in panes.all {
+      if disk.area.covers(pane) { model.get_or_insert(pane.name(), []).push((at + 1, disk)) }
+    }
+  }
+
+  var next_id = 9
+  for (pane, wanted) in installs {
+    stack = wanted.first_items(8).map(disk => Disk { ..disk, area: pane.area() })
+    expect window.install(pane, stack) == List.filled_by(stack.size, at => next_id + at)
+    model[pane.name()] = List.filled_by(stack.size, at => (next_id + at, stack[at]))
+    next_id += stack.size
+
+    for name, numbered in model {
+      expect window.stack(pane_named(name)).map(layer => (layer.id, layer.disk)) == numbered
+    }
+
+    in_use = Set.of(model.values().flat_map(numbered => numbered.map(entry => entry.0)))
+    expect window.layers.map(layer => layer.id) == in_use.keys().sorted()
+  }
+}
