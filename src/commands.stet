@@ -4,6 +4,8 @@ import semaphore { Semaphore }
 import server/rate
 import server/rules
 import server/saved_state
+import ./draft { Draft, Start }
+import ./panes { Pane }
 import ./player { Player, Watch }
 import ./protocol { Command }
 import ./stage
@@ -16,6 +18,7 @@ import ./window { Layer, Refusal, Window, max_layers }
 const change_pace = rate.Rate { name: "changes", n: 10, per: 1s, burst: 500 }
 
 const not_saved: Str = "Sorry: That couldn't be saved. Try again later.\n"
+const no_draft: Str = "Sorry: You have no draft. Try `draft c2`.\n"
 
 // A change holds the one permit from its save to its announcement, so that the news is in the order
 // that the changes were made.
@@ -28,23 +31,30 @@ pub fn run(edit player: Player, command: Command) -> Text {
     :look => look(player)
     :watch(pane) => {
       player.watch = Watch { pane }
-      "Watching. Press Enter to stop.\n"
+      reply = "Watching. Press Enter to stop.\n"
+      if player.draft is some(draft) and pane == draft.pane { views.of_draft(reply) } else { reply }
     }
-    :disks => views.disk_list(database.state().window)
-    :trace(pane, beat) =>
-      views.light_trace(database.state().window, pane, beat else stage.current_beat(), player.style)
-    :film(pane) => {
-      shown = database.state().window
+    :disks => match player.draft {
+      some(draft) => views.of_draft(views.disk_list(draft.window))
+      none => views.disk_list(database.state().window)
+    }
+    :trace(pane, at) => {
+      beat = at else stage.current_beat()
+      show_pane(player, pane, window => views.light_trace(window, pane, beat, player.style))
+    }
+    :film(pane) => show_pane(player, pane, window => {
       posted = stage.current_round().challenge
-      film = views.film(shown, pane, player.style)
-      if pane == posted.pane { film + views.forecast(shown, posted) } else { film }
-    }
+      film = views.film(window, pane, player.style)
+      if pane == posted.pane { film + views.forecast(window, posted) } else { film }
+    })
     :challenge => views.challenge(stage.current_round())
     :hint => views.hint(stage.current_round().challenge)
-    :add(disk, place) => change(player, "added", window => window.add(disk, place))
-    :set(id, settings) => change(player, "set", window => window.adjust(id, settings))
-    :move(id, place) => change(player, "moved", window => window.move(id, place))
-    :remove(id) => change(player, "removed", window => window.remove(id))
+    :add(disk, place) => change_disk(edit player, "added", window => window.add(disk, place))
+    :set(id, settings) => change_disk(edit player, "set", window => window.adjust(id, settings))
+    :move(id, place) => change_disk(edit player, "moved", window => window.move(id, place))
+    :remove(id) => change_disk(edit player, "removed", window => window.remove(id))
+    :draft(pane, start) => begin_draft(edit player, pane, start)
+    :discard => if player.draft.take() is none { no_draft } else { "Draft discarded.\n" }
     :name(name) => {
       player.name = name
       "You are {name}.\n"
@@ -60,6 +70,35 @@ pub fn run(edit player: Player, command: Command) -> Text {
 
 pub fn look(player: Player) -> Text {
   views.frame(database.state().window, stage.current_beat(), stage.current_round(), player.style)
+}
+
+// Draws the player's draft if it's of this pane, and otherwise the shared window.
+fn show_pane(player: Player, pane: Pane, view: fn(Window) -> Text) -> Text {
+  if player.draft is some(draft) and draft.pane == pane {
+    return views.of_draft(view(draft.window))
+  }
+
+  view(database.state().window)
+}
+
+fn begin_draft(edit player: Player, pane: Pane, start: Start) -> Text {
+  if player.draft is some(draft) {
+    return "Sorry: You're already drafting {draft.pane.name()}. `install` or `discard` it first.\n"
+  }
+
+  player.draft = Draft(database.state().window, pane, start)
+  "Drafting {pane.name()}.\n"
+}
+
+// Changes the player's draft if they have one, and otherwise the shared window.
+fn change_disk(
+  edit player: Player,
+  verb: Str,
+  apply: pure fn(edit Window) -> Layer fails Refusal uses nothing,
+) -> Text {
+  edit draft = player.draft else return change(player, verb, apply)
+  layer = draft.change(apply) catch refusal { return "Sorry: {explain(refusal)}\n" }
+  views.of_draft("You {verb} {layer.describe()}\n")
 }
 
 fn change(
@@ -107,5 +146,6 @@ fn explain(refusal: Refusal) -> Text {
     :no_such_disk(id) => "There's no disk #{id}."
     :beside_itself => "A disk can't go before or after itself."
     :not_a_crystal => "Only a crystal has a thickness."
+    :outside_draft(pane) => "A disk in this draft can only cover {pane.name()}."
   }
 }

@@ -1,4 +1,5 @@
 // What the server knows about one connection.
+import ./draft { Draft }
 import ./paint { Style }
 import ./panes { Pane }
 import ./turning { Beat }
@@ -27,6 +28,7 @@ pub data Player {
   name: Name? = none,
   style: Style = :plain,
   watch: Watch? = none,
+  draft: Draft? = none,
 }
 
 pub fn Player.title(self) -> Text { @name else "guest{@id}" }

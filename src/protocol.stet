@@ -1,5 +1,6 @@
 // Reads the lines that players type.
 import ./disks { Disk, Material, Setting, Thickness, max_thickness }
+import ./draft { Start }
 import ./paint { Style }
 import ./panes { Area, Pane }
 import ./player { Name, max_name_size }
@@ -19,6 +20,8 @@ pub type Command =
   | set(id: Int, settings: List<Setting>)
   | move(id: Int, place: Place)
   | remove(id: Int)
+  | draft(Pane, Start)
+  | discard
   | name(Name)
   | color(Style)
   | help
@@ -56,6 +59,10 @@ pub fn parse(line: Str) -> Command {
     ["move", ..] => refuse("Try `move 3 before 2` or `move 3 after 1`.")
     ["remove", id] => :remove(parse_id(id))
     ["remove", ..] => refuse("Try `remove 3`.")
+    ["draft", pane] => :draft(parse_pane(pane), :copies)
+    ["draft", pane, "empty"] => :draft(parse_pane(pane), :empty)
+    ["draft", ..] => refuse("Try `draft c2` or `draft c2 empty`.")
+    ["discard"] => :discard
     ["name", word] if Name.of(word) is some(name) => :name(name)
     ["name", ..] => refuse("A name is up to {max_name_size} letters and digits, as in `name ann`.")
     ["color", "on"] => :color(:painted)

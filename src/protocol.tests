@@ -24,6 +24,10 @@ test "a bad change is refused" {
     "set 1 thickness 13",
     "move 1 beside 2",
     "remove",
+    "draft",
+    "draft g1",
+    "draft a1-b2",
+    "draft c2 full",
   )
   expect parse(line) fails BadLine { .. }
 }

@@ -70,6 +70,10 @@ fn take_updates(edit player: Player) -> Text {
   if not news.is_empty() { watch.lines_to_erase = 0 }  // The news has to stay on the screen.
   if watch.last_shown == beat { return news }
   watch.last_shown = beat
+  if player.draft is some(draft) and watch.pane == draft.pane {
+    return news + views.draft_glance(draft, beat, style)
+  }
+
   news + next_frame(edit watch, beat, style)
 }
 

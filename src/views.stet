@@ -3,6 +3,7 @@ import ./beams { Beam }
 import ./challenges { Challenge }
 import ./color { Color, color_of, film_of }
 import ./disks { Disk }
+import ./draft { Draft }
 import ./light { Ray, full_power }
 import ./paint { Style, centered }
 import ./panes { Pane }
@@ -62,9 +63,12 @@ pub fn disk_list(window: Window) -> Text {
 
 // One line for each beat that a player watches a pane.
 pub fn glance(window: Window, pane: Pane, beat: Beat, round: Round, style: Style) -> Text {
-  name = paint.label(window.light_at(pane, beat), style)
   progress = if pane == round.challenge.pane { " ({round.progress()})" } else { "" }
-  "Beat {beat}: {pane.name()} is {name}{progress}\n"
+  "{color_at(window, pane, beat, style)}{progress}\n"
+}
+
+fn color_at(window: Window, pane: Pane, beat: Beat, style: Style) -> Text {
+  "Beat {beat}: {pane.name()} is {paint.label(window.light_at(pane, beat), style)}"
 }
 
 // The light after each of a pane's layers.
@@ -131,6 +135,16 @@ fn shortest_repeat(colors: [Color]) -> Size {
   }
 
   cycle
+}
+
+// ## Drafts
+
+// Marks a view of a draft, so that it isn't taken for the shared window.
+pub fn of_draft(view: Str) -> Text { "Draft: {view}" }
+
+// A draft isn't judged, so it has no progress to show.
+pub fn draft_glance(draft: Draft, beat: Beat, style: Style) -> Text {
+  of_draft("{color_at(draft.window, draft.pane, beat, style)}\n")
 }
 
 // ## Challenges

@@ -43,7 +43,12 @@ pub Window is store.Row
 // Where a disk goes on the light's way, beside the disk with some id or after all of them.
 pub type Place = before(Int) | after(Int) | last
 
-pub type Refusal = pane_full(Pane) | no_such_disk(Int) | beside_itself | not_a_crystal
+pub type Refusal =
+  | pane_full(Pane)
+  | no_such_disk(Int)
+  | beside_itself
+  | not_a_crystal
+  | outside_draft(Pane)
 
 pub fn Window.new() -> Window { Window {} }
 

@@ -1,0 +1,41 @@
+// One player's private copy of a pane.
+import ./disks { Disk }
+import ./panes { Pane }
+import ./window { Layer, Refusal, Window }
+
+// The disks are in a window of their own, so they're numbered, changed and shown by the usual
+// rules.
+pub type Draft { pub readonly pane: Pane, pub readonly window: Window }
+  // Each disk covers just the draft's pane.
+  claim every layer in @window.layers { layer.disk.area == @pane.area() }
+
+// What a new draft holds.
+pub type Start = copies | empty
+
+pub fn Draft.new(shared_window: Window, pane: Pane, start: Start) -> Draft {
+  var window = Window()
+  if start is :copies { _ = window.install(pane, copies_of(shared_window, pane)) }
+  Draft { pane, window }
+}
+
+// The pane's disks, each covering just that pane.
+fn copies_of(window: Window, pane: Pane) -> List<Disk> {
+  window.disks_at(pane).map(disk => Disk { ..disk, area: pane.area() })
+}
+
+// Makes one of the window's changes to the draft, unless that would give a disk another pane.
+pub fn Draft.change(
+  edit self,
+  apply: pure fn(edit Window) -> Layer fails Refusal uses nothing,
+) -> Layer {
+  claim if fails { identical(self, old self) }
+
+  var changed = @window
+  layer = apply(edit changed)
+  if changed.layers.any(each => each.disk.area != @pane.area()) {
+    fail Refusal.outside_draft(@pane)
+  }
+
+  @window = changed
+  layer
+}
