@@ -54,6 +54,7 @@ pub fn run(edit player: Player, command: Command) -> Text {
     :move(id, place) => change_disk(edit player, "moved", window => window.move(id, place))
     :remove(id) => change_disk(edit player, "removed", window => window.remove(id))
     :draft(pane, start) => begin_draft(edit player, pane, start)
+    :install(anyway) => install(edit player, anyway)
     :discard => if player.draft.take() is none { no_draft } else { "Draft discarded.\n" }
     :name(name) => {
       player.name = name
@@ -96,15 +97,32 @@ fn change_disk(
   verb: Str,
   apply: pure fn(edit Window) -> Layer fails Refusal uses nothing,
 ) -> Text {
-  edit draft = player.draft else return change(player, verb, apply)
+  edit draft =
+    player.draft else return change(player, verb, window => apply(edit window).describe())
   layer = draft.change(apply) catch refusal { return "Sorry: {explain(refusal)}\n" }
   views.of_draft("You {verb} {layer.describe()}\n")
 }
 
+fn install(edit player: Player, anyway: Bool) -> Text {
+  draft = player.draft else return no_draft
+  reply = change(player, "installed", window => {
+    describe_stack(draft.pane, draft.install(edit window, anyway))
+  })
+
+  if reply.starts_with("You ") { player.draft = none }
+  reply
+}
+
+fn describe_stack(pane: Pane, ids: [Int]) -> Text {
+  if ids.is_empty() { return "{pane.name()}: no disks" }
+  "{pane.name()}: {ids.map(id => "#{id}").join(" ")}"
+}
+
+// Changes the shared window. `apply` returns the words for what it changed, which follow the verb.
 fn change(
   player: Player,
   verb: Str,
-  apply: pure fn(edit Window) -> Layer fails Refusal uses nothing,
+  apply: pure fn(edit Window) -> Text fails Refusal uses nothing,
 ) -> Text {
   // Nobody is told of a change until the store has said that it's on disk, and then its author is.
   claim result.starts_with("You ") == (saved_state.Database.change returned _)
@@ -121,23 +139,26 @@ fn change(
 fn save_and_announce(
   player: Player,
   verb: Str,
-  apply: pure fn(edit Window) -> Layer fails Refusal uses nothing,
+  apply: pure fn(edit Window) -> Text fails Refusal uses nothing,
 ) -> Text {
   claim result.starts_with("You ") == (saved_state.Database.change returned _)
 
-  layer = database.change(rules.no_caller(), (state, _) => apply(edit state.window)) catch e {
+  what = database.change(rules.no_caller(), (state, _) => apply(edit state.window)) catch e {
     match e {
       Refusal(refusal) => return "Sorry: {explain(refusal)}\n"
       error.Error(failure) => {
         Log.line("can't save a change: {failure}")
         if failure.had_no_effect() { return not_saved }
-        return "Sorry: That may not have been saved. Check with `disks`.\n"
+
+        // To a player who's drafting, `disks` would only show the draft.
+        advice = if player.draft is none { "Check with `disks`." } else { "Try `install` again." }
+        return "Sorry: That may not have been saved. {advice}\n"
       }
     }
   }
 
-  stage.announce("{player.title()} {verb} {layer.describe()}", author: player.id)
-  "You {verb} {layer.describe()}\n"
+  stage.announce("{player.title()} {verb} {what}", author: player.id)
+  "You {verb} {what}\n"
 }
 
 fn explain(refusal: Refusal) -> Text {
@@ -147,5 +168,7 @@ fn explain(refusal: Refusal) -> Text {
     :beside_itself => "A disk can't go before or after itself."
     :not_a_crystal => "Only a crystal has a thickness."
     :outside_draft(pane) => "A disk in this draft can only cover {pane.name()}."
+    :pane_changed(pane) =>
+      "{pane.name()} has changed since you began. `install anyway` replaces it."
   }
 }

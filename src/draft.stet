@@ -5,7 +5,11 @@ import ./window { Layer, Refusal, Window }
 
 // The disks are in a window of their own, so they're numbered, changed and shown by the usual
 // rules.
-pub type Draft { pub readonly pane: Pane, pub readonly window: Window }
+pub type Draft {
+  pub readonly pane: Pane,
+  pub readonly window: Window,
+  original: List<Disk>,  // copies of the shared pane's disks, from when the draft began
+}
   // Each disk covers just the draft's pane.
   claim every layer in @window.layers { layer.disk.area == @pane.area() }
 
@@ -13,9 +17,10 @@ pub type Draft { pub readonly pane: Pane, pub readonly window: Window }
 pub type Start = copies | empty
 
 pub fn Draft.new(shared_window: Window, pane: Pane, start: Start) -> Draft {
+  original = copies_of(shared_window, pane)
   var window = Window()
-  if start is :copies { _ = window.install(pane, copies_of(shared_window, pane)) }
-  Draft { pane, window }
+  if start is :copies { _ = window.install(pane, original) }
+  Draft { pane, window, original }
 }
 
 // The pane's disks, each covering just that pane.
@@ -38,4 +43,11 @@ pub fn Draft.change(
 
   @window = changed
   layer
+}
+
+// Makes the pane's stack in the shared window the draft's, and returns the new disks' numbers.
+pub fn Draft.install(self, edit shared_window: Window, anyway: Bool) -> List<Int> {
+  has_changed = copies_of(shared_window, @pane) != @original
+  if has_changed and not anyway { fail Refusal.pane_changed(@pane) }
+  shared_window.install(@pane, @window.disks_at(@pane))
 }

@@ -21,6 +21,7 @@ pub type Command =
   | move(id: Int, place: Place)
   | remove(id: Int)
   | draft(Pane, Start)
+  | install(anyway: Bool)
   | discard
   | name(Name)
   | color(Style)
@@ -62,6 +63,9 @@ pub fn parse(line: Str) -> Command {
     ["draft", pane] => :draft(parse_pane(pane), :copies)
     ["draft", pane, "empty"] => :draft(parse_pane(pane), :empty)
     ["draft", ..] => refuse("Try `draft c2` or `draft c2 empty`.")
+    ["install"] => :install(anyway: false)
+    ["install", "anyway"] => :install(anyway: true)
+    ["install", ..] => refuse("Try `install` or `install anyway`.")
     ["discard"] => :discard
     ["name", word] if Name.of(word) is some(name) => :name(name)
     ["name", ..] => refuse("A name is up to {max_name_size} letters and digits, as in `name ann`.")

@@ -28,6 +28,8 @@ test "a bad change is refused" {
     "draft g1",
     "draft a1-b2",
     "draft c2 full",
+    "install c2",
+    "install anyway now",
   )
   expect parse(line) fails BadLine { .. }
 }

@@ -49,6 +49,7 @@ pub type Refusal =
   | beside_itself
   | not_a_crystal
   | outside_draft(Pane)
+  | pane_changed(Pane)
 
 pub fn Window.new() -> Window { Window {} }
 
