@@ -42,13 +42,38 @@ In a few seconds, that meets the first challenge. A crystal meets the second:
 | `add polarizer a2-b3`, `add crystal 6 c2` | Adds a disk. It may also have `angle 45`, `gear +1`, and `before 2` or `after 1` |
 | `set 3 gear -1/2` | Changes a disk's `angle`, `gear`, `thickness` or `panes` |
 | `move 3 before 2`, `remove 3` | Moves a disk in the order, or takes it out |
+| `draft c2`, `draft c2 empty` | Opens a private draft of a pane, with copies of its disks or with none |
+| `install`, `install anyway`, `discard` | Puts the draft in the window, or gives it up |
 | `challenge`, `hint` | Shows the colors to achieve, or some disks that can do it |
 | `color on`, `color off` | Paints the panes, on a terminal with 24-bit color |
 | `name ann`, `help`, `quit` | |
 
 Angles are in steps of 15 degrees. Gear `+2` turns a disk two steps at each beat, and `-1/3` turns it one step back every three beats. A crystal is from 1 to 12 thick, and a pane holds 8 layers.
 
-A challenge's colors have to appear in order. Other colors may come between, but it starts over if one of its own comes out of turn, or if anyone changes the disks in its pane.
+A challenge's colors have to appear in order. Other colors may come between, but it starts over if one of its own comes out of turn, or if anyone changes the disks in its pane. A change that's undone within one beat doesn't start it over.
+
+### Drafts
+
+A draft lets you experiment on one pane without anyone else seeing it. This is another way to meet the first challenge:
+
+    draft c2
+    add polarizer c2 gear +1 before 2
+    film c2
+    install
+
+While you draft, `add`, `set`, `move`, `remove` and `disks` work on the draft, as do `trace`, `film` and `watch` of its pane, and their replies begin `Draft: `. Everything else still concerns the shared window. A draft numbers its own disks from 1, and each covers just its pane. Its changes aren't saved, announced, judged or counted against the limit on changes, and others' changes never alter it. You have one draft at most, and disconnecting loses it.
+
+`install` makes the pane's stack exactly the draft's, in one change, and ends the draft. The drafted disks go last in the window, with fresh numbers. It's refused if the pane's kinds, thicknesses, angles, gears or order differ from when you began, and `install anyway` skips that check. An install that's refused, or may not have been saved, keeps the draft.
+
+Installing different disks in the challenge's pane starts the challenge over. Installing in another pane never does.
+
+### Holes
+
+Installing cuts a hole in each disk that lay over the pane, so the other panes keep their light. A disk that's left over no pane is removed, and the others list their holes last:
+
+    #1 polarizer a1-f4 angle 0 except f1 c2
+
+At a hole, a disk is absent: it does nothing to the light, and isn't one of the pane's 8 layers. `set 1 panes a1-f4` gives the disk that whole block, without holes, if it fits. Other settings and `move` keep its holes.
 
 ## What's proved
 

@@ -480,7 +480,10 @@ const first_answer = "add polarizer c2\nadd polarizer c2 gear +1\nadd polarizer 
 test "everyone hears when a challenge is met, and it stays met after a power failure" {
   with_server(() => {
     expect send("bo", "challenge").starts_with("Challenge 1: make c2 show black > gray\n")
-    expect send("bo", "hint").ends_with("  polarizer c2 angle 0 gear ?\n  polarizer c2 angle 90\n")
+    expect send("bo", "hint").ends_with(
+      "  polarizer c2 angle 0 gear ?\n  polarizer c2 angle 90\n"
+        + "To build it in private, try `draft c2 empty`.\n"
+    )
     _ = send("ann", first_answer)
     expect send("ann", "film c2").ends_with("Left alone, c2 will meet the challenge.\n")
     wait(1s)
@@ -519,6 +522,7 @@ test "the hint and the forecast move on with the challenge" {
     _ = send("ann", first_answer)
     wait(5s)
     expect send("bo", "hint").contains("  crystal 6 d2 angle 0 gear ?\n")
+    expect send("bo", "hint").ends_with("try `draft d2 empty`.\n")
     expect send("bo", "film d2").ends_with("Left alone, d2 won't meet the challenge.\n")
     for pane in ["c2", "d3"] { expect not send("bo", "film {pane}").contains("Left alone") }
   })
@@ -572,6 +576,7 @@ test "a newcomer who follows the help meets the first challenge" {
     expect greeting.contains("2  white   white   black   black   white   white\n")
 
     help = send("ann", "help")
+    for word in ["draft", "install", "discard", "hole"] { expect help.contains(word) }
     (_, suggestion) = help.trim_end().cut_text("try: ")
     _ = send("ann", suggestion else panic("the help suggests nothing"))
     wait(15s)

@@ -170,4 +170,5 @@ pub fn hint(posted: Challenge) -> Text {
 
   choices = challenges.gears.filter(gear => gear != turning.still).map(gear => gear.name())
   "One way is a stack of just these, where each ? is one of {choices.join(" ")}\n{parts.join("")}"
+    + "To build it in private, try `draft {posted.pane.name()} empty`.\n"
 }
