@@ -1,5 +1,6 @@
 // Runs the built server at its largest, for what a simulation can't show: real sockets, speed and
 // memory. Every pane is full, and a crowd watches in color while one player keeps making changes.
+// Then the whole crowd drafts a full pane, and races to install it.
 import exec
 import net
 import settings
@@ -45,6 +46,21 @@ fn fill_every_pane(builder: net.Conn) {
   check(ask(builder, "add polarizer a1-f4").contains("already has 8 layers"), "a pane overflowed")
 }
 
+// Each player drafts a different stack from the one that's there, so only the first install holds.
+fn race_to_install(crowd: [net.Conn]) {
+  for player in crowd {
+    drafted = ask(player, "draft e4\nset 1 angle 15\ndisks\nfilm e4\ntrace e4")
+    check(drafted.count("Draft: ") == 4 and drafted.contains("#8 polarizer e4"), "a draft is wrong")
+  }
+
+  // They all share one address, and so one limit on changes.
+  racers = crowd[..100]
+  for player in racers { player.add("install\n".bytes) }
+  replies = racers.map(player => ask(player, ""))
+  check(replies.count(reply => reply.contains("You installed e4: #193 ")) == 1, "nobody installed")
+  check(replies.count(reply => reply.contains("e4 has changed")) == 99, "an install was replaced")
+}
+
 fn main() {
   program = Env.get("PROGRAM") else panic("PROGRAM isn't set")
   port = settings.port("PORT") else panic("PORT isn't set")
@@ -70,6 +86,8 @@ fn main() {
   for watcher in crowd {
     check(read_until(watcher, "removed #192").count("moved #1 ") == 150, "a watcher missed news")
   }
+
+  race_to_install(crowd)
 
   builder.add("{"x".repeat(1_000_000)}\n".bytes)
   _ = read_until(builder, "That line is too long.")
