@@ -79,7 +79,7 @@ At a hole, a disk is absent: it does nothing to the light, and isn't one of the 
 
 **Light**
 - No layer adds any red, green or blue light, even by rounding, and less light never has a brighter shade. A crystal takes none away.
-- A pane's stack is just the disks that lie over it, in the window's order.
+- A pane's stack is just the disks that lie over it and have no hole there, in the window's order.
 - Two crossed polarizers with nothing between them in a pane let no light at all through it, and its color is black. That holds whatever else is in the stack, and whatever comes between them on other panes.
 - At each beat, a disk turns by its gear's whole steps or stays still, and an untouched window gives exactly the same light 288 beats later.
 
@@ -88,7 +88,7 @@ These stop at the light, its shade and the name "black". Polarizers that were to
 **Changes**
 - No pane has over eight layers, and no two disks have the same number. No saved change gives out a removed disk's number again.
 - Adding, setting, moving or removing a disk does what was asked to that disk, and leaves the others as they were, in the same order.
-- The window only refuses a change that names a disk that isn't there, overfills a pane, moves a disk beside itself or gives a polarizer a thickness. That leaves it as it was.
+- The window only refuses such a change if it names a disk that isn't there, overfills a pane, moves a disk beside itself or gives a polarizer a thickness. That leaves it as it was.
 - A change is confirmed and announced only after the store has said that it's saved, and is only announced in the turn that saved it.
 
 These start from a command that has been parsed, and stop at the store's word, which the proofs take on trust. Reading a player's line, and passing it to the right change, are only tested. So is that changes take their turns one at a time, and that every player hears of them in the order that they were made.
@@ -107,6 +107,7 @@ These say when a challenge may be passed. They stop at the shared memory, so tha
 **Checked at run time**
 - Before a challenge is posted, it's played on a stack of up to eight disks over its pane. It's proved that no challenge skips that check, and that the check passes only if the colors come in order within two cycles from beat 0.
 - Each save is checked not to skip a challenge or go back to one.
+- Each install is checked to leave no pane over eight layers, which is how it keeps that rule.
 - A new round is checked to follow one that's met.
 - A window that's read from disk is checked for its eight layers and its disks' numbers.
 
@@ -114,6 +115,9 @@ These say when a challenge may be passed. They stop at the shared memory, so tha
 - The light follows real optics, against Jones calculus in floats, and the other colors have the right names.
 - A challenge is always found, and its recipe meets it from any beat. The first 300 challenges, and a few later ones, are pinned, so an edit can't change what their saved numbers mean unnoticed.
 - A confirmed `add`, `set`, `move` or `remove` survives failures and a power cut, also when six players act at once. So do a met challenge and the retired disk numbers.
+- Nothing done in a draft changes the window, the challenge or what others see.
+- An install gives its pane exactly the draft's disks, and leaves every other pane's as they were.
+- An install is whole or not made at all, through races, failures and a power cut, and without `anyway` doesn't replace a stack that has changed.
 - A shutdown answers each change that's under way, truthfully.
 - A data folder in the first saved layout still loads.
-- A script runs the built server with every pane full and 300 watchers.
+- A script runs the built server with every pane full and 300 watchers, who then all draft one pane. A hundred of them race to install it.

@@ -304,7 +304,7 @@ pub fn Window.install(edit self, pane: Pane, stack: [Disk]) -> List<Int> {
 
   kept = @layers.filter_map(layer => layer.cut(pane))
   added = List.filled_by(stack.size, at => Layer { id: @next_id + at, disk: stack[at] })
-  @layers = kept + added
+  @layers = within_limit(kept + added) catch _ { panic("only the emptied pane gains layers") }
   @next_id += stack.size
   added.map(layer => layer.id)
 }
