@@ -101,6 +101,14 @@ These start from a command that has been parsed, and stop at the store's word, w
 
 These say when a challenge may be passed. They stop at the shared memory, so that the round that's read from it is the posted one is only tested. So is that a met challenge is then saved and announced, and that the gears turn once a second.
 
+**Drafts**
+- While a player has a draft, none of their commands but `install` saves or announces a change.
+- Each drafted disk's block is just the draft's pane, and a refused change leaves the draft as it was.
+- An install that's refused because its pane has changed leaves the window as it was.
+- `install` ends the draft if the store says that it's saved, and otherwise keeps it as it was.
+
+What an install does to the panes, and when it's refused, are only tested.
+
 **Replies**
 - All that has been written to a player is sent before their next command runs, so a slow save holds back no earlier reply.
 

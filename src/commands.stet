@@ -26,6 +26,11 @@ pub shared port Turn = Semaphore
 
 // Returns the reply, which is whole lines.
 pub fn run(edit player: Player, command: Command) -> Text {
+  // Only an install takes anything from a draft to the saved window or the news.
+  claim if old player.draft is not none and command is not :install(_) {
+    saved_state.Database.change never called and stage.announce never called
+  }
+
   match command {
     :nothing => ""
     :look => look(player)
@@ -104,6 +109,13 @@ fn change_disk(
 }
 
 fn install(edit player: Player, anyway: Bool) -> Text {
+  // The draft ends once the store has said that it's installed, and is otherwise kept.
+  claim if saved_state.Database.change returned _ {
+    player.draft is none
+  } else {
+    identical(player.draft, old player.draft)
+  }
+
   draft = player.draft else return no_draft
   reply = change(player, "installed", window => {
     describe_stack(draft.pane, draft.install(edit window, anyway))

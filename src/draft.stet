@@ -47,6 +47,8 @@ pub fn Draft.change(
 
 // Makes the pane's stack in the shared window the draft's, and returns the new disks' numbers.
 pub fn Draft.install(self, edit shared_window: Window, anyway: Bool) -> List<Int> {
+  claim if fails { identical(shared_window, old shared_window) }
+
   has_changed = copies_of(shared_window, @pane) != @original
   if has_changed and not anyway { fail Refusal.pane_changed(@pane) }
   shared_window.install(@pane, @window.disks_at(@pane))
