@@ -1,7 +1,7 @@
 # Notes
 
 ## Open questions
-- **Should installing an unchanged draft in the challenge's pane start it over?** It does now if one of the pane's disks was a block, since its copy covers just that pane, and `set ID panes` has always started a challenge over. The alternative is for the judge to ignore a disk's panes, as `install` does, and then `set ID panes` would stop counting too.
+- **What should `restore` do in a draft?** The ticket doesn't say, and rule 10 keeps it from changing the window. So it works on the draft, as `add` does. A draft remembers its own last removal, which ends with the draft. The last removal from the window is kept meanwhile, and can be restored after `install` or `discard`. The alternatives are to refuse `restore` in a draft, or to have a removal there make the connection forget the window's.
 
 ## Rules that must always hold
 1. No layer ever adds light.
@@ -17,6 +17,8 @@
 11. After an install, its pane gives exactly the draft's light at every beat, and every other pane exactly the light it gave before.
 12. An install happens whole or not at all, even in a race or a power cut, and without `anyway` never replaces a stack that differs from when the draft began.
 13. At a hole, a disk is absent for every rule: light, traces, crossed polarizers and the eight layers.
+14. If nothing else changed in between, `remove` and then `restore` leave every pane exactly the light that it had, at every beat.
+15. A restore leaves every other disk as it is, in the same order.
 
 ## Other rules
 - A disk's angle is where it stands at beat 0, whenever it was added, so two disks with one gear stay in step.
@@ -28,6 +30,7 @@
 - Anyone may change or remove any disk.
 - Other colors may come between a challenge's, but one of its own that's out of turn starts it over.
 - A challenge's colors can't be set by hand, since a change to its pane's disks starts it over. Cutting or filling a hole in another pane isn't such a change.
+- Installing an unchanged draft in the challenge's pane starts it over if one of the pane's disks was a block, since its copy covers just that pane.
 - The pane is judged once a beat, so a change that's undone within one beat doesn't start a challenge over, though `look` can show its color.
 - Challenges never end and can't be skipped. They're the same on every server, are always in row 2 or 3, and grow from two colors to five.
 - A restart keeps the disks and the challenge's number. It begins again at beat 0, with none of the challenge's colors seen.
@@ -41,3 +44,5 @@
 - `install` compares the pane with how it was when the draft began, even for an empty draft, so a change that has since been undone doesn't stop it. Gears are compared as they were given, so `0/2` differs from `0`.
 - An install that's refused because its pane has changed counts against the limit on changes, as any change that the window refuses does.
 - After an install that may not have been saved, the player is told to install again, since `disks` would show their draft.
+- A `remove` that may not have been saved isn't remembered, so `restore` still puts back the one before it.
+- A restore that's refused because a pane is full counts against the limit on changes. One with nothing to restore doesn't.
