@@ -40,7 +40,7 @@ pub fn run(edit player: Player, command: Command) -> Text {
       if player.draft is some(draft) and pane == draft.pane { views.of_draft(reply) } else { reply }
     }
     :disks => match player.draft {
-      some(draft) => views.of_draft(views.disk_list(draft.window))
+      some(draft) => views.draft_disk_list(draft)
       none => views.disk_list(database.state().window)
     }
     :trace(pane, at) => {

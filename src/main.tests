@@ -703,6 +703,15 @@ test "an empty draft needs no disk space, and is lost with its connection" {
   })
 }
 
+test "a draft with no disks names its pane" {
+  with_ann_and_bob(() => {
+    _ = send("ann", "draft e3 empty")
+    expect send("ann", "disks") == "Draft: e3 has no disks.\n"
+    _ = send("bob", "draft c2\nremove 1\nremove 2")
+    expect send("bob", "disks") == "Draft: c2 has no disks.\n"
+  })
+}
+
 // ## Installing
 
 const first_draft = "draft c2\nadd polarizer c2 gear +1 before 2"

@@ -142,6 +142,11 @@ fn shortest_repeat(colors: [Color]) -> Size {
 // Marks a view of a draft, so that it isn't taken for the shared window.
 pub fn of_draft(view: Str) -> Text { "Draft: {view}" }
 
+pub fn draft_disk_list(draft: Draft) -> Text {
+  if draft.window.layers.is_empty() { return of_draft("{draft.pane.name()} has no disks.\n") }
+  of_draft(disk_list(draft.window))
+}
+
 // A draft isn't judged, so it has no progress to show.
 pub fn draft_glance(draft: Draft, beat: Beat, style: Style) -> Text {
   of_draft("{color_at(draft.window, draft.pane, beat, style)}\n")
