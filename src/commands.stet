@@ -57,7 +57,7 @@ pub fn run(edit player: Player, command: Command) -> Text {
     :add(disk, place) => change_disk(edit player, "added", window => window.add(disk, place))
     :set(id, settings) => change_disk(edit player, "set", window => window.adjust(id, settings))
     :move(id, place) => change_disk(edit player, "moved", window => window.move(id, place))
-    :remove(id) => change_disk(edit player, "removed", window => window.remove(id))
+    :remove(id) => change_disk(edit player, "removed", window => window.remove(id).layer)
     :draft(pane, start) => begin_draft(edit player, pane, start)
     :install(anyway) => install(edit player, anyway)
     :discard => if player.draft.take() is none { no_draft } else { "Draft discarded.\n" }

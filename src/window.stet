@@ -40,8 +40,11 @@ pub type Window { pub readonly layers: List<Layer> = [], next_id: Int = 1 }
 
 pub Window is store.Row
 
-// Where a disk goes on the light's way, beside the disk with some id or after all of them.
-pub type Place = before(Int) | after(Int) | last
+// Where a disk goes on the light's way, beside the disk with some id or at either end.
+pub type Place = first | before(Int) | after(Int) | last
+
+// A layer that was taken out, and the numbers of all that came before it then, in their order.
+pub data Removal { layer: Layer, earlier_ids: List<Int> }
 
 pub type Refusal =
   | pane_full(Pane)
@@ -151,24 +154,24 @@ pub proof fn an_untouched_window_repeats(window: Window, pane: Pane, beat: Beat,
 // Each returns the layer that it changed, and leaves the others as they were, in the same order.
 // One that's refused changes nothing.
 
-pub fn Window.add(edit self, disk: Disk, place: Place = :last) -> Layer {
+pub fn Window.add(edit self, disk: Disk, place: Place = :last, holes: [Pane] = []) -> Layer {
   claim if fails { self == old self }
-  claim succeeds == (old self).can_add(disk, place)
+  claim succeeds == ((old self).has_place(place) and (old self).has_room_for(disk, holes))
   claim if succeeds {
     result.disk == disk
-      and result.holes.is_empty()
+      and result.holes == holes
       and not (old self).has_disk(result.id)
       and stands_at(@layers, result, place)
       and others(@layers, result.id) == old @layers
   }
 
-  layer = Layer { id: @next_id, disk }
+  layer = Layer { id: @next_id, disk, holes }
   layers = inserted(copy @layers, layer, place)
 
   // Only the panes that the disk lies over gain a layer.
   prove every pane in panes.all {
     layers.count(each => each.covers(pane))
-      == @layers.count(each => each.lies_over(pane)) + if disk.lies_over(pane) { 1 } else { 0 }
+      == @layers.count(each => each.lies_over(pane)) + if layer.lies_over(pane) { 1 } else { 0 }
   }
 
   @layers = within_limit(layers)
@@ -218,18 +221,29 @@ pub fn Window.move(edit self, id: Int, place: Place) -> Layer {
   layer
 }
 
-pub fn Window.remove(edit self, id: Int) -> Layer {
+pub fn Window.remove(edit self, id: Int) -> Removal {
   claim if fails { self == old self }
   claim succeeds == (old self).has_disk(id)
   claim @layers == others(old @layers, id)
-  claim if succeeds { result.id == id and (old @layers).has(result) }
+  claim if succeeds { result.layer.id == id and (old @layers).has(result.layer) }
 
-  @layers.remove(position(@layers, id))
+  at = position(@layers, id)
+  earlier_ids = @layers[..at].map(layer => layer.id)
+  Removal { layer: @layers.remove(at), earlier_ids }
 }
 
-spec fn Window.can_add(self, disk: Disk, place: Place) -> Bool {
-  @has_place(place) and every pane in panes.all {
-    if disk.lies_over(pane) { @layers.count(layer => layer.lies_over(pane)) < 8 }
+// Adds a removed disk again, after the nearest of the disks before it then that's still here.
+pub fn Window.restore(edit self, removal: Removal) -> Layer {
+  nearest = removal.earlier_ids.last_where(id => @has_disk(id))
+  place: Place = if nearest is some(id) { :after(id) } else { :first }
+  @add(removal.layer.disk, place, removal.layer.holes)
+}
+
+spec fn Window.has_room_for(self, disk: Disk, holes: [Pane]) -> Bool {
+  every pane in panes.all {
+    if disk.lies_over(pane) and not holes.has(pane) {
+      @layers.count(layer => layer.lies_over(pane)) < 8
+    }
   }
 }
 
@@ -253,13 +267,14 @@ spec fn Window.layer_after(self, id: Int, settings: [Setting]) -> Layer? {
 spec fn Window.has_place(self, place: Place) -> Bool {
   match place {
     :before(id) | :after(id) => @has_disk(id)
-    :last => true
+    :first | :last => true
   }
 }
 
 spec fn stands_at(layers: [Layer], layer: Layer, place: Place) -> Bool {
   at = layers.find(layer) else return false
   match place {
+    :first => at == 0
     :before(id) => layers.get(at + 1)?.id == id
     :after(id) => layers.get(at - 1)?.id == id
     :last => at == layers.size - 1
@@ -286,6 +301,7 @@ fn inserted(take layers: List<Layer>, layer: Layer, place: Place) -> List<Layer>
   claim if succeeds { others(result, layer.id) == others(old layers, layer.id) }
 
   at = match place {
+    :first => 0
     :before(id) => position(layers, id)
     :after(id) => position(layers, id) + 1
     :last => layers.size

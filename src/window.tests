@@ -10,7 +10,7 @@ fn Window.take_step(edit self, step: Step) -> Layer {
     :add_before(disk, other) => @add(disk, :before(other))
     :spread(id, area) => @adjust(id, [:panes(area)])
     :move_after(id, other) => @move(id, :after(other))
-    :remove(id) => @remove(id)
+    :remove(id) => @remove(id).layer
   }
 }
 
@@ -148,4 +148,64 @@ test "installing replaces one pane's stack, as if each pane had its own disks" (
     in_use = Set.of(model.values().flat_map(numbered => numbered.map(entry => entry.0)))
     expect window.layers.map(layer => layer.id) == in_use.keys().sorted()
   }
+}
+
+// ## Restoring
+
+fn window_with_holes(disks: [Disk], holes: [Pane]) -> Window {
+  var window = Window()
+  for disk in disks { _ = window.add(disk) }
+  for pane in holes { _ = window.install(pane, []) }
+  window
+}
+
+test "removing and restoring a disk changes only its number" (
+  start: [Disk; 8],
+  holes: [Pane; 3],
+  id: Id,
+) {
+  var window = window_with_holes(start, holes)
+  renumbered =
+    window.layers.map(layer => if layer.id == id { Layer { ..layer, id: 9 } } else { layer })
+  removal = window.remove(id) catch _ { return }
+  _ = window.restore(removal)
+  expect window.layers == renumbered
+}
+
+test "after any changes, a disk is restored behind the nearest earlier one that's left" (
+  start: [Disk; 8],
+  holes: [Pane; 3],
+  id: Id,
+  steps: List<Step>,
+) {
+  var window = window_with_holes(start, holes)
+  removal = window.remove(id) catch _ { return }
+  for step in steps {
+    _ = window.take_step(step) catch _ { continue }
+  }
+
+  before = window.layers
+  fits = panes.all.all(pane => not removal.layer.covers(pane) or window.stack(pane).size < 8)
+  restored = window.restore(removal) catch _ {
+    expect not fits and window.layers == before
+    return
+  }
+
+  // The disks began in the order of their numbers.
+  nearest = before.map(layer => layer.id).filter(other => other < id).max()
+  at = window.layers.find(restored) else panic("it isn't in the window")
+  expect fits and window.layers.get(at - 1)?.id == nearest
+  expect restored.id > 8 and Layer { ..restored, id } == removal.layer
+  expect without(window.layers, restored.id) == before
+}
+
+test "a disk can be restored to an empty window, or with a hole at a full pane" {
+  var window = window_with_holes([polarizer("a1-f4")], [pane_named("b2")])
+  only = window.remove(1)
+  expect window.restore(only).describe() == "#2 polarizer a1-f4 angle 0 except b2"
+
+  again = window.remove(2)
+  for _ in 0..8 { _ = window.add(polarizer("b2")) }
+  _ = window.restore(again)
+  expect window.layers[0].describe() == "#11 polarizer a1-f4 angle 0 except b2"
 }
