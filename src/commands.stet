@@ -12,7 +12,7 @@ import ./stage
 import ./state { database }
 import ./views
 import ./welcome
-import ./window { Layer, Refusal, Window, max_layers }
+import ./window { Layer, Refusal, Removal, Window, max_layers }
 
 // Each change is written to disk and told to everyone, so one address can't make them without end.
 const change_pace = rate.Rate { name: "changes", n: 10, per: 1s, burst: 500 }
@@ -54,10 +54,12 @@ pub fn run(edit player: Player, command: Command) -> Text {
     })
     :challenge => views.challenge(stage.current_round())
     :hint => views.hint(stage.current_round().challenge)
-    :add(disk, place) => change_disk(edit player, "added", window => window.add(disk, place))
-    :set(id, settings) => change_disk(edit player, "set", window => window.adjust(id, settings))
-    :move(id, place) => change_disk(edit player, "moved", window => window.move(id, place))
-    :remove(id) => change_disk(edit player, "removed", window => window.remove(id).layer)
+    :add(disk, place) => change_disk(edit player, "added", (window, _) => window.add(disk, place))
+    :set(id, settings) =>
+      change_disk(edit player, "set", (window, _) => window.adjust(id, settings))
+    :move(id, place) => change_disk(edit player, "moved", (window, _) => window.move(id, place))
+    :remove(id) => remove(edit player, id)
+    :restore => restore(edit player)
     :draft(pane, start) => begin_draft(edit player, pane, start)
     :install(anyway) => install(edit player, anyway)
     :discard => if player.draft.take() is none { no_draft } else { "Draft discarded.\n" }
@@ -96,14 +98,39 @@ fn begin_draft(edit player: Player, pane: Pane, start: Start) -> Text {
   "Drafting {pane.name()}.\n"
 }
 
-// Changes the player's draft if they have one, and otherwise the shared window.
+fn remove(edit player: Player, id: Int) -> Text {
+  change_disk(edit player, "removed", (window, last_removal) => {
+    removal = window.remove(id)
+    last_removal = removal
+    removal.layer
+  })
+}
+
+// A disk only goes back to where it came from, so none crosses between a draft and the window.
+fn restore(edit player: Player) -> Text {
+  remembered = if player.draft is some(draft) { draft.last_removal } else { player.last_removal }
+  removal = remembered else {
+    if player.last_removal is none { return "Sorry: You have nothing to restore.\n" }
+    return "Sorry: You have nothing to restore in this draft. `install` or `discard` it first.\n"
+  }
+
+  change_disk(edit player, "restored", (window, last_removal) => {
+    last_removal = none
+    window.restore(removal)
+  })
+}
+
+// Changes the player's draft if they have one, and otherwise the shared window. `apply` may also
+// edit their last removal from it, and that edit is only kept if the change is confirmed.
 fn change_disk(
   edit player: Player,
   verb: Str,
-  apply: pure fn(edit Window) -> Layer fails Refusal uses nothing,
+  apply: pure fn(edit Window, edit Removal?) -> Layer fails Refusal uses nothing,
 ) -> Text {
-  edit draft =
-    player.draft else return change(player, verb, window => apply(edit window).describe())
+  edit draft = player.draft else return change(edit player, verb, (window, last_removal) => {
+    apply(edit window, edit last_removal).describe()
+  })
+
   layer = draft.change(apply) catch refusal { return "Sorry: {explain(refusal)}\n" }
   views.of_draft("You {verb} {layer.describe()}\n")
 }
@@ -117,7 +144,7 @@ fn install(edit player: Player, anyway: Bool) -> Text {
   }
 
   draft = player.draft else return no_draft
-  reply = change(player, "installed", window => {
+  reply = change(edit player, "installed", (window, _) => {
     describe_stack(draft.pane, draft.install(edit window, anyway))
   })
 
@@ -132,9 +159,9 @@ fn describe_stack(pane: Pane, ids: [Int]) -> Text {
 
 // Changes the shared window. `apply` returns the words for what it changed, which follow the verb.
 fn change(
-  player: Player,
+  edit player: Player,
   verb: Str,
-  apply: pure fn(edit Window) -> Text fails Refusal uses nothing,
+  apply: pure fn(edit Window, edit Removal?) -> Text fails Refusal uses nothing,
 ) -> Text {
   // Nobody is told of a change until the store has said that it's on disk, and then its author is.
   claim result.starts_with("You ") == (saved_state.Database.change returned _)
@@ -145,17 +172,23 @@ fn change(
     return "Sorry: That's too many changes at once. Wait a moment.\n"
   }
 
-  semaphore.with_permit(Turn, () => save_and_announce(player, verb, apply)) catch _ { not_saved }
+  semaphore.with_permit(Turn, () => save_and_announce(edit player, verb, apply)) catch _ {
+    not_saved
+  }
 }
 
 fn save_and_announce(
-  player: Player,
+  edit player: Player,
   verb: Str,
-  apply: pure fn(edit Window) -> Text fails Refusal uses nothing,
+  apply: pure fn(edit Window, edit Removal?) -> Text fails Refusal uses nothing,
 ) -> Text {
   claim result.starts_with("You ") == (saved_state.Database.change returned _)
 
-  what = database.change(rules.no_caller(), (state, _) => apply(edit state.window)) catch e {
+  (what, last_removal) = database.change(rules.no_caller(), (state, _) => {
+    var removal = copy player.last_removal
+    words = apply(edit state.window, edit removal)
+    (words, removal)
+  }) catch e {
     match e {
       Refusal(refusal) => return "Sorry: {explain(refusal)}\n"
       error.Error(failure) => {
@@ -169,6 +202,7 @@ fn save_and_announce(
     }
   }
 
+  player.last_removal = last_removal
   stage.announce("{player.title()} {verb} {what}", author: player.id)
   "You {verb} {what}\n"
 }

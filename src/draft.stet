@@ -1,13 +1,14 @@
 // One player's private copy of a pane.
 import ./disks { Disk }
 import ./panes { Pane }
-import ./window { Layer, Refusal, Window }
+import ./window { Layer, Refusal, Removal, Window }
 
 // The disks are in a window of their own, so they're numbered, changed and shown by the usual
 // rules.
 pub type Draft {
   pub readonly pane: Pane,
   pub readonly window: Window,
+  pub readonly last_removal: Removal? = none,  // from this draft, until it's restored
   original: List<Disk>,  // copies of the shared pane's disks, from when the draft began
 }
   // Each disk covers just the draft's pane.
@@ -31,17 +32,18 @@ fn copies_of(window: Window, pane: Pane) -> List<Disk> {
 // Makes one of the window's changes to the draft, unless that would give a disk another pane.
 pub fn Draft.change(
   edit self,
-  apply: pure fn(edit Window) -> Layer fails Refusal uses nothing,
+  apply: pure fn(edit Window, edit Removal?) -> Layer fails Refusal uses nothing,
 ) -> Layer {
   claim if fails { identical(self, old self) }
 
-  var changed = @window
-  layer = apply(edit changed)
+  var changed = @window, last_removal = @last_removal
+  layer = apply(edit changed, edit last_removal)
   if changed.layers.any(each => each.disk.area != @pane.area()) {
     fail Refusal.outside_draft(@pane)
   }
 
   @window = changed
+  @last_removal = last_removal
   layer
 }
 

@@ -904,3 +904,99 @@ test "installing different disks in the challenge's pane starts it over" {
     expect send("ann", "challenge").starts_with("Challenge 1: make c2 show black > gray\n")
   })
 }
+
+// ## Restoring
+
+const nothing_to_restore = "Sorry: You have nothing to restore.\n"
+
+fn listed_numbers(player: Str) -> Text {
+  listed = send(player, "disks").lines().filter_map(line => line.strip_prefix("#"))
+  listed.map(line => line.cut(' ').0).join(" ")
+}
+
+test "a disk is restored once, and that's announced and survives a restart" {
+  with_ann_and_bob(() => {
+    _ = send("ann", "remove 1")
+    expect send("bob", "film c2").contains("c2 is always white\n")
+    expect send("ann", "restore") == "You restored #17 polarizer a1-f4 angle 0\n"
+    expect receive("bob") == "* ann restored #17 polarizer a1-f4 angle 0\n"
+    expect listed_numbers("ann").starts_with("17 2 ")
+    expect send("ann", "film c2").starts_with("c2 is always black\n")
+    expect send("ann", "restore") == nothing_to_restore
+
+    disks = send("ann", "disks")
+    send_sigterm()
+    start([])
+    expect send("cy", "disks") == disks
+  })
+}
+
+test "a restored disk has its old place and gear, and is still in step" {
+  with_ann_and_bob(() => {
+    film = send("ann", "film a1")
+    _ = send("ann", "remove 9")
+    wait(5s)
+    expect send("ann", "restore") == "You restored #17 polarizer a1-f1 angle 90 gear +1\n"
+    expect listed_numbers("ann").contains(" 8 17 10 ")
+    expect send("ann", "film a1") == film
+  })
+}
+
+test "a restored disk has its holes, and one that an install took away isn't remembered" {
+  with_ann_and_bob(() => {
+    _ = send("ann", "draft f1 empty\ninstall")
+    expect send("ann", "restore") == nothing_to_restore
+    _ = send("ann", "remove 1")
+    expect send("ann", "restore") == "You restored #17 polarizer a1-f4 angle 0 except f1\n"
+    expect traced_numbers("ann", "f1") == ""
+  })
+}
+
+test "a restored disk follows the nearest earlier one that's left, wherever that is now" {
+  with_ann_and_bob(() => {
+    _ = send("ann", "remove 5")
+    _ = send("bob", "remove 4\nmove 3 after 10")
+    expect send("ann", "restore").ends_with("\nYou restored #17 crystal 6 c1 angle 45\n")
+    expect send("bob", "restore").ends_with("\nYou restored #18 crystal 5 b1 angle 45\n")
+    expect listed_numbers("ann").starts_with("1 2 6 7 8 9 10 3 18 17 11 ")
+  })
+}
+
+test "only the last confirmed removal is remembered" {
+  with_ann_and_bob(() => {
+    _ = send("ann", "remove 3\nremove 4\nremove 99\nadd crystal 2 a3 after 2")
+    expect send("ann", "restore") == "You restored #18 crystal 5 b1 angle 45\n"
+    expect listed_numbers("ann").starts_with("1 2 18 17 5 ")
+    expect send("ann", "restore") == nothing_to_restore
+  })
+}
+
+test "a removal is remembered by its connection, and not by a name" {
+  with_ann_and_bob(() => {
+    _ = send("ann", "remove 3")
+    expect send("bob", "restore").ends_with(nothing_to_restore)
+    expect send("bob", "name ann\nrestore") == "You are ann.\n{nothing_to_restore}"
+    _ = send("ann", "quit")
+    expect send("ann-again", "name ann\nrestore") == "You are ann.\n{nothing_to_restore}"
+  })
+}
+
+test "a draft restores only its own disks, and the window's removal waits until it ends" {
+  (ending, next_id) = each(("discard", 17), ("install", 18))
+  with_ann_and_bob(() => {
+    _ = send("ann", "remove 3\ndraft c2")
+    _ = receive("bob")
+    refusal = "Sorry: You have nothing to restore in this draft. `install` or `discard` it first.\n"
+    expect send("ann", "restore") == refusal
+    _ = send("ann", "remove 1\nremove 9")
+    expect send("ann", "restore") == "Draft: You restored #3 polarizer c2 angle 0\n"
+    expect send("ann", "disks") == "Draft: #3 polarizer c2 angle 0\n#2 polarizer c2 angle 90\n"
+    expect send("ann", "restore") == refusal
+    expect receive("bob") == ""
+
+    _ = send("ann", "remove 2\n{ending}")
+    expect send("ann", "restore") == "You restored #{next_id} crystal 4 a1 angle 45\n"
+    expect send("ann", "restore") == nothing_to_restore
+    expect send("ann", "draft c2\nrestore") == "Drafting c2.\n{nothing_to_restore}"
+  })
+}

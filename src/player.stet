@@ -3,6 +3,7 @@ import ./draft { Draft }
 import ./paint { Style }
 import ./panes { Pane }
 import ./turning { Beat }
+import ./window { Removal }
 
 // Others see a name in the news, so it mustn't be able to pass for anything else.
 pub type Name = Text where is_name(it)
@@ -29,6 +30,7 @@ pub data Player {
   style: Style = :plain,
   watch: Watch? = none,
   draft: Draft? = none,
+  last_removal: Removal? = none,  // from the shared window, until it's restored
 }
 
 pub fn Player.title(self) -> Text { @name else "guest{@id}" }

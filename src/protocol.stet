@@ -20,6 +20,7 @@ pub type Command =
   | set(id: Int, settings: List<Setting>)
   | move(id: Int, place: Place)
   | remove(id: Int)
+  | restore
   | draft(Pane, Start)
   | install(anyway: Bool)
   | discard
@@ -60,6 +61,8 @@ pub fn parse(line: Str) -> Command {
     ["move", ..] => refuse("Try `move 3 before 2` or `move 3 after 1`.")
     ["remove", id] => :remove(parse_id(id))
     ["remove", ..] => refuse("Try `remove 3`.")
+    ["restore"] => :restore
+    ["restore", ..] => refuse("Try just `restore`, which puts back the disk that you last removed.")
     ["draft", pane] => :draft(parse_pane(pane), :copies)
     ["draft", pane, "empty"] => :draft(parse_pane(pane), :empty)
     ["draft", ..] => refuse("Try `draft c2` or `draft c2 empty`.")

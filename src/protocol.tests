@@ -24,6 +24,7 @@ test "a bad change is refused" {
     "set 1 thickness 13",
     "move 1 beside 2",
     "remove",
+    "restore 3",
     "draft",
     "draft g1",
     "draft a1-b2",
