@@ -1000,3 +1000,101 @@ test "a draft restores only its own disks, and the window's removal waits until 
     expect send("ann", "draft c2\nrestore") == "Drafting c2.\n{nothing_to_restore}"
   })
 }
+
+test "a restore that's refused or can't be saved can be tried again" {
+  with_ann_and_bob(() => {
+    _ = send("ann", "remove 3{"\nadd polarizer a1".repeat(6)}")
+    expect send("ann", "restore") == "Sorry: a1 already has 8 layers. Remove one first.\n"
+    _ = send("bob", "remove 22")
+    set_disk_fault(:full)
+    expect send("ann", "remove 4\nrestore").count("Sorry: That couldn't be saved.") == 2
+    set_disk_fault(:ok)
+    expect send("ann", "restore") == "You restored #23 crystal 4 a1 angle 45\n"
+    expect receive("bob") == "* ann restored #23 crystal 4 a1 angle 45\n"
+  })
+}
+
+test "a restore counts as one change, and one that's over the limit can be tried again" {
+  with_ann_and_bob(() => {
+    // These refusals use up all but three changes, and take no time in which to earn more.
+    replies =
+      send("ann", "{"remove 99\n".repeat(497)}restore\nremove 3\nrestore\nremove 4\nrestore")
+    expect replies.count("You removed") == 2 and replies.count("You restored") == 1
+    expect replies.ends_with("too many changes at once. Wait a moment.\n")
+    wait(1s)
+    expect send("ann", "restore") == "You restored #18 crystal 5 b1 angle 45\n"
+  })
+}
+
+test "a restored disk can meet the challenge" {
+  with_server(() => {
+    _ = send("ann", "{first_answer}\nremove 2")
+    wait(20s)
+    expect send("ann", "restore") == "You restored #4 polarizer c2 angle 0 gear +1\n"
+    wait(12s)
+    expect receive("ann").starts_with("* Challenge 1 is met!")
+  })
+}
+
+test "when players race to remove a disk, only the one who did can restore it" {
+  with_server(() => {
+    _ = send("ann", three_disks)
+    replies = simulate(only: [], () => {
+      tasks.map_index(3, at => send("player-{at}", "remove 2\nrestore"))
+    })
+
+    expect replies.count(reply => reply.contains("You removed") and reply.contains("You restored"))
+      == 1
+    expect replies.count(reply => reply.contains(nothing_to_restore)) == 2
+    expect listed_numbers("ann") == "1 4 3"
+  })
+}
+
+test "a removal that waits its turn remembers the disk and its place as they are by then" {
+  with_server(() => {
+    _ = send("ann", three_disks)
+    for name in ["bo", "cy"] { _ = receive(name) }
+    set_disk_fault(:slow(3s))
+    _ = send("bo", "set 2 angle 45")
+    _ = send("cy", "move 2 after 3")
+    _ = send("ann", "remove 2")
+    wait(20s)
+    set_disk_fault(:ok)
+    expect send("ann", "restore").ends_with("\nYou restored #4 crystal 2 b1 angle 45\n")
+    expect listed_numbers("ann") == "1 3 4"
+  })
+}
+
+test "whatever fails, a restore is kept whole if it's confirmed, and not at all if it's refused" {
+  (one, three) = ("#1 polarizer a1 angle 0", "#3 polarizer c1 angle 0")
+  with_server(() => {
+    _ = send("ann", "{three_disks}\nremove 2")
+    reply = simulate(() => send("ann", "restore"))
+    kept = disks_after_power_loss()
+    expect kept == [one, three] or kept == [one, "#4 crystal 2 b1 angle 0", three]
+    expect is_truthful(reply, kept.size == 3)
+  })
+}
+
+test "a change that may not have been saved leaves the same disk to restore" {
+  line = each("restore", "remove 3")
+  with_server(() => {
+    _ = send("ann", "{three_disks}\nremove 2")
+    set_disk_fault(:error)
+    expect send("ann", line) == "Sorry: That may not have been saved. Check with `disks`.\n"
+    set_disk_fault(:ok)
+    wait(1m)
+    expect send("ann", "restore") == "You restored #4 crystal 2 b1 angle 0\n"
+    kept = disks_after_power_loss()
+    expect kept.map(disk => disk.cut(' ').0) == ["#1", "#4", "#3"]
+  })
+}
+
+test "whatever fails, trying a restore again doesn't make a second copy" {
+  with_server(() => {
+    _ = send("ann", "{three_disks}\nremove 2")
+    replies = simulate(() => send("ann", "restore\nrestore"))
+    copies = disks_after_power_loss().count(disk => disk.contains("crystal"))
+    expect replies.count("You restored") <= copies <= 1
+  })
+}
