@@ -42,6 +42,7 @@ In a few seconds, that meets the first challenge. A crystal meets the second:
 | `add polarizer a2-b3`, `add crystal 6 c2` | Adds a disk. It may also have `angle 45`, `gear +1`, and `before 2` or `after 1` |
 | `set 3 gear -1/2` | Changes a disk's `angle`, `gear`, `thickness` or `panes` |
 | `move 3 before 2`, `remove 3` | Moves a disk in the order, or takes it out |
+| `restore` | Puts back the disk that you last removed |
 | `draft c2`, `draft c2 empty` | Opens a private draft of a pane, with copies of its disks or with none |
 | `install`, `install anyway`, `discard` | Puts the draft in the window, or gives it up |
 | `challenge`, `hint` | Shows the colors to achieve, or some disks that can do it |
@@ -52,6 +53,12 @@ Angles are in steps of 15 degrees. Gear `+2` turns a disk two steps at each beat
 
 A challenge's colors have to appear in order. Other colors may come between, but it starts over if one of its own comes out of turn, or if anyone changes the disks in its pane. A change that's undone within one beat doesn't start it over.
 
+### Restoring a disk
+
+`restore` puts back the disk that you last took out with `remove`, with the kind, thickness, panes, holes, angle and gear that it had, and with the next number. It goes just after the disk that it followed in `disks`, wherever that one is now. If that number is gone, it follows the one that was before that, and so on, or else goes first.
+
+Your connection remembers only its last confirmed removal, until you restore it or disconnect. Other changes don't make it forget, and disks that an install takes away aren't remembered. A restore is saved, counted, announced and judged as an `add` is. One that's refused, or may not have been saved, can be tried again.
+
 ### Drafts
 
 A draft lets you experiment on one pane without anyone else seeing it. This is another way to meet the first challenge:
@@ -61,7 +68,9 @@ A draft lets you experiment on one pane without anyone else seeing it. This is a
     film c2
     install
 
-While you draft, `add`, `set`, `move`, `remove` and `disks` work on the draft, as do `trace`, `film` and `watch` of its pane, and their replies begin `Draft: `. Everything else still concerns the shared window. A draft numbers its own disks from 1, and each covers just its pane. Its changes aren't saved, announced, judged or counted against the limit on changes, and others' changes never alter it. You have one draft at most, and disconnecting loses it.
+While you draft, `add`, `set`, `move`, `remove`, `restore` and `disks` work on the draft, as do `trace`, `film` and `watch` of its pane, and their replies begin `Draft: `. Everything else still concerns the shared window. A draft numbers its own disks from 1, and each covers just its pane. Its changes aren't saved, announced, judged or counted against the limit on changes, and others' changes never alter it. You have one draft at most, and disconnecting loses it.
+
+A draft remembers its own last removal, which ends with the draft. A disk that you removed from the window beforehand can be restored once the draft is installed or discarded.
 
 `install` makes the pane's stack exactly the draft's, in one change, and ends the draft. The drafted disks go last in the window, with fresh numbers. It's refused if the pane's kinds, thicknesses, angles, gears or order differ from when you began, and `install anyway` skips that check. An install that's refused, or may not have been saved, keeps the draft.
 

@@ -576,7 +576,7 @@ test "a newcomer who follows the help meets the first challenge" {
     expect greeting.contains("2  white   white   black   black   white   white\n")
 
     help = send("ann", "help")
-    for word in ["draft", "install", "discard", "hole"] { expect help.contains(word) }
+    for word in ["draft", "install", "discard", "hole", "restore"] { expect help.contains(word) }
     (_, suggestion) = help.trim_end().cut_text("try: ")
     _ = send("ann", suggestion else panic("the help suggests nothing"))
     wait(15s)

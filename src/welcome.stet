@@ -24,6 +24,7 @@ pub const help: Str = """
     set ID [angle A] [gear G] [thickness T] [panes PANES]
     move ID before ID       or after ID
     remove ID
+    restore                 put back the disk that you last removed
   Drafting
     draft PANE [empty]      build on a private copy of a pane, or on an empty one
     install [anyway]        make the pane's stack the draft's, in one change
@@ -38,10 +39,12 @@ pub const help: Str = """
   12 thick, alters the vibration of red, green and blue differently, which shows
   only between polarizers. An angle is where a disk stands at beat 0, in steps of
   15 degrees. Gear +2 turns it two steps a beat, and -1/3 one back every 3 beats.
-  While you draft, add, set, move, remove and disks work on the draft, as do
-  trace, film and watch of its pane. If the pane has changed since you began, only
-  `install anyway` replaces it. Installing cuts a hole in each disk that lay over
-  the pane, shown as "except c2". A disk is absent at its holes, until
+  A restored disk has its old settings, holes and place, and a new number. Only
+  your last removal is remembered, until you restore it or disconnect.
+  While you draft, add, set, move, remove, restore and disks work on the draft, as
+  do trace, film and watch of its pane. If the pane has changed since you began,
+  only `install anyway` replaces it. Installing cuts a hole in each disk that lay
+  over the pane, shown as "except c2". A disk is absent at its holes, until
   `set ID panes PANES` makes it whole.
   For a start, try: add polarizer c2 gear +1 before 2
 
