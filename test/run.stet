@@ -1,6 +1,7 @@
 // Runs the built server at its largest, for what a simulation can't show: real sockets, speed and
 // memory. Every pane is full, and a crowd watches in color while one player keeps making changes.
-// Then the whole crowd drafts a full pane, and races to install it.
+// Then the whole crowd drafts a full pane, and races to install it. Last, the window's last disk is
+// restored.
 import exec
 import net
 import settings
@@ -88,6 +89,10 @@ fn main() {
   }
 
   race_to_install(crowd)
+
+  restored = ask(builder, "restore\ndisks")
+  (_, from_191) = restored.cut_text("\n#191 ")
+  check(from_191?.lines().get(1) == "#201 polarizer f4 angle 0 gear -1/3", "a restore is wrong")
 
   builder.add("{"x".repeat(1_000_000)}\n".bytes)
   _ = read_until(builder, "That line is too long.")
