@@ -98,9 +98,13 @@ These stop at the light, its shade and the name "black". Polarizers that were to
 - No pane has over eight layers, and no two disks have the same number. No saved change gives out a removed disk's number again.
 - Adding, setting, moving or removing a disk does what was asked to that disk, and leaves the others as they were, in the same order.
 - The window only refuses such a change if it names a disk that isn't there, overfills a pane, moves a disk beside itself or gives a polarizer a thickness. That leaves it as it was.
+- A restore adds the removed disk as it was, holes included, with the next number. It goes just after the nearest disk that was before it and is still there, or else first. Every other disk stays as it is, in the same order.
+- The window only refuses a restore that would overfill a pane, which leaves it as it was.
+- Removing a disk and restoring it, with no change in between, always succeeds and leaves every pane exactly the light that it had, at every beat.
+- A change to the shared window that isn't confirmed leaves its player with the same disk to restore.
 - A change is confirmed and announced only after the store has said that it's saved, and is only announced in the turn that saved it.
 
-These start from a command that has been parsed, and stop at the store's word, which the proofs take on trust. Reading a player's line, and passing it to the right change, are only tested. So is that changes take their turns one at a time, and that every player hears of them in the order that they were made.
+These start from a command that has been parsed, and stop at the store's word, which the proofs take on trust. Reading a player's line, passing it to the right change, and which removal is remembered after a confirmed change or in a draft, are only tested. So is that changes take their turns one at a time, and that every player hears of them in the order that they were made.
 
 **Challenges**
 - The judge calls a challenge met exactly when it has seen the challenge's colors in order, with none of them out of turn. Other colors may come between. Until then, it forgets what it has seen if the pane's disks differ from one beat to the next.
@@ -132,6 +136,7 @@ What an install does to the panes, and when it's refused, are only tested.
 - The light follows real optics, against Jones calculus in floats, and the other colors have the right names.
 - A challenge is always found, and its recipe meets it from any beat. The first 300 challenges, and a few later ones, are pinned, so an edit can't change what their saved numbers mean unnoticed.
 - A confirmed `add`, `set`, `move` or `remove` survives failures and a power cut, also when six players act at once. So do a met challenge and the retired disk numbers.
+- A confirmed `restore` survives failures and a power cut, and trying again after a failure makes no second copy. When players race to remove a disk, only the one who did can restore it.
 - Nothing done in a draft changes the window, the challenge or what others see.
 - An install gives its pane exactly the draft's disks, and leaves every other pane's as they were.
 - An install is whole or not made at all, through races, failures and a power cut, and without `anyway` doesn't replace a stack that has changed.

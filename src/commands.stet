@@ -168,6 +168,9 @@ fn change(
   claim before stage.announce(_, _) { saved_state.Database.change returned _ }
   claim saved_state.Database.change.calls.size <= 1
 
+  // A change that isn't confirmed leaves the player with the same disk to restore.
+  claim saved_state.Database.change returned _ or identical(player, old player)
+
   if not rate.spend(change_pace, "{player.address}", 1) {
     return "Sorry: That's too many changes at once. Wait a moment.\n"
   }

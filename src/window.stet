@@ -226,6 +226,10 @@ pub fn Window.remove(edit self, id: Int) -> Removal {
   claim succeeds == (old self).has_disk(id)
   claim @layers == others(old @layers, id)
   claim if succeeds { result.layer.id == id and (old @layers).has(result.layer) }
+  claim if succeeds {
+    (old @layers).get(result.earlier_ids.size) == result.layer
+      and result.earlier_ids == (old @layers)[..result.earlier_ids.size].map(layer => layer.id)
+  }
 
   at = position(@layers, id)
   earlier_ids = @layers[..at].map(layer => layer.id)
@@ -234,9 +238,97 @@ pub fn Window.remove(edit self, id: Int) -> Removal {
 
 // Adds a removed disk again, after the nearest of the disks before it then that's still here.
 pub fn Window.restore(edit self, removal: Removal) -> Layer {
-  nearest = removal.earlier_ids.last_where(id => @has_disk(id))
-  place: Place = if nearest is some(id) { :after(id) } else { :first }
+  claim if fails { self == old self }
+  claim succeeds == (old self).has_room_for(removal.layer.disk, removal.layer.holes)
+  claim if succeeds {
+    result == Layer { ..removal.layer, id: old @next_id }
+      and stands_at(@layers, result, (old self).place_behind(removal.earlier_ids))
+      and others(@layers, result.id) == old @layers
+  }
+
+  nearest = removal.earlier_ids.find_last_where(id => @has_disk(id))
+  place: Place = if nearest is some(at) { :after(removal.earlier_ids[at]) } else { :first }
+  prove place == @place_behind(removal.earlier_ids) by {
+    gone_disks_are_skipped(self, removal.earlier_ids, (nearest else -1) + 1)
+  }
+
   @add(removal.layer.disk, place, removal.layer.holes)
+}
+
+// Just after the last of these disks, or if that's gone the one before it, and so on.
+spec fn Window.place_behind(self, ids: [Int]) -> Place {
+  last = ids.last() else return :first
+  if @has_disk(last) { :after(last) } else { @place_behind(ids[..ids.size - 1]) }
+}
+
+proof fn gone_disks_are_skipped(window: Window, ids: [Int], from: Size) {
+  require from <= ids.size and every at in from..ids.size { not window.has_disk(ids[at]) }
+
+  claim window.place_behind(ids) == window.place_behind(ids[..from])
+
+  if from < ids.size { gone_disks_are_skipped(window, ids[..ids.size - 1], from) }
+}
+
+// Only the prover uses this. It's not a `proof fn`, since those can't make calls that edit.
+pub fn restoring_undoes_removing(window: Window, id: Int, pane: Pane, beat: Beat) -> Bool {
+  require window.has_disk(id)
+
+  claim succeeds and result
+
+  var changed = window
+  removal = changed.remove(id)
+  spec at = removal.earlier_ids.size
+  spec earlier = window.layers[..at]
+  spec later = window.layers[at + 1..]
+  prove window.layers == earlier + [removal.layer] + later
+  prove changed.layers == earlier + later
+
+  // The disk has left room for itself, and its place is just where it was.
+  prove every other in panes.all {
+    window.layers.count(each => each.covers(other))
+      == changed.layers.count(each => each.lies_over(other))
+        + if removal.layer.lies_over(other) { 1 } else { 0 }
+  }
+
+  prove changed.has_room_for(removal.layer.disk, removal.layer.holes)
+  prove if at > 0 {
+    changed.layers[at - 1].id == removal.earlier_ids[at - 1]
+      and changed.has_disk(removal.earlier_ids[at - 1])
+  }
+
+  prove changed.place_behind(removal.earlier_ids)
+    == if at == 0 { Place.first } else { Place.after(window.layers[at - 1].id) }
+
+  restored = changed.restore(removal)
+  spec now_at = changed.layers.find(restored) else 0
+  prove changed.layers[..now_at] + changed.layers[now_at + 1..] == earlier + later by {
+    others_are_on_either_side(changed, now_at)
+  }
+
+  prove if now_at > 0 { changed.layers[now_at - 1] == (earlier + later)[now_at - 1] }
+  prove now_at == at
+  prove changed.layers == earlier + [restored] + later
+  proof numbers_leave_a_stack_alone(changed.layers, window.layers, pane)
+  changed.light_at(pane, beat) == window.light_at(pane, beat)
+}
+
+proof fn others_are_on_either_side(window: Window, at: Size) {
+  require at < window.layers.size
+
+  claim others(window.layers, window.layers[at].id) == window.layers[..at] + window.layers[at + 1..]
+}
+
+proof fn numbers_leave_a_stack_alone(one: [Layer], other: [Layer], pane: Pane) {
+  require one.size == other.size
+  require every at in 0..one.size {
+    one[at].disk == other[at].disk and one[at].holes == other[at].holes
+  }
+
+  claim disks_over(one, pane) == disks_over(other, pane)
+
+  if one.size > 0 {
+    numbers_leave_a_stack_alone(one[..one.size - 1], other[..one.size - 1], pane)
+  }
 }
 
 spec fn Window.has_room_for(self, disk: Disk, holes: [Pane]) -> Bool {
