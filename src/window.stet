@@ -299,6 +299,7 @@ pub fn restoring_undoes_removing(window: Window, id: Int, pane: Pane, beat: Beat
   prove changed.place_behind(removal.earlier_ids)
     == if at == 0 { Place.first } else { Place.after(window.layers[at - 1].id) }
 
+  // No two disks share a number, so only one position is just after its old neighbor.
   restored = changed.restore(removal)
   spec now_at = changed.layers.find(restored) else 0
   prove changed.layers[..now_at] + changed.layers[now_at + 1..] == earlier + later by {
