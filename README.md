@@ -97,30 +97,30 @@ These stop at the light, its shade and the name "black". Polarizers that were to
 **Changes**
 - No pane has over eight layers, and no two disks have the same number. No saved change gives out a removed disk's number again.
 - Adding, setting, moving or removing a disk does what was asked to that disk, and leaves the others as they were, in the same order.
-- The window only refuses such a change if it names a disk that isn't there, overfills a pane, moves a disk beside itself or gives a polarizer a thickness. That leaves it as it was.
 - A restore adds the removed disk as it was, holes included, with the next number. It goes just after the nearest disk that was before it and is still there, or else first. Every other disk stays as it is, in the same order.
-- The window only refuses a restore that would overfill a pane, which leaves it as it was.
-- Removing a disk and restoring it, with no change in between, always succeeds and leaves every pane exactly the light that it had, at every beat.
-- A change to the shared window that isn't confirmed leaves its player with the same disk to restore.
-- A change is confirmed and announced only after the store has said that it's saved, and is only announced in the turn that saved it.
+- The window's rules only refuse an `add`, `set`, `move` or `remove` if it names a disk that isn't there, overfills a pane, moves a disk beside itself or gives a polarizer a thickness. They only refuse a restore if it overfills a pane. Either refusal leaves the window as it was.
+- Removing a disk and restoring it, with no change in between, always fits, and leaves every pane exactly the light that it had, at every beat.
+- A save that's refused or fails doesn't itself alter which disk a player can restore. That the rest of the command leaves it alone too is only tested.
+- A change is confirmed and announced only after a save has succeeded.
 
-These start from a command that has been parsed, and stop at the store's word, which the proofs take on trust. Reading a player's line, passing it to the right change, and which removal is remembered after a confirmed change or in a draft, are only tested. So is that changes take their turns one at a time, and that every player hears of them in the order that they were made.
+Any change to the shared window, even a restore, can still be refused by the limit on changes or by a failed save. The proofs trust the storage library when it says that a save succeeded. It's only tested that a player's line leads to the right change, that this change is what's saved, and that `restore` is given the disk that they last removed. So is that changes are made one at a time, and that every player hears of them in that order.
 
 **Challenges**
 - The judge calls a challenge met exactly when it has seen the challenge's colors in order, with none of them out of turn. Other colors may come between. Until then, it forgets what it has seen if the pane's disks differ from one beat to the next.
-- Each turn of the gears moves on by one beat, from 287 to 0 too, where no pane's light jumps. Until the challenge is met, the judge is shown the saved window's pane at that same beat, once. Only the clockwork calls for a turn, and no other method of the shared `Stage` moves the beat or shows the judge a color.
-- A challenge is saved as met only when the judge has passed the one that's posted. The one that's posted next is the following one, whose number has just been saved, and it starts with no colors seen.
+- The gears move on one beat at a time, and no pane's light jumps when the count goes from 287 back to 0.
+- Until the challenge is met, the judge sees its pane in the saved window once at each beat. No command can turn the gears or show the judge a color.
+- A challenge is saved as met only when the judge has passed it. The next in the series is posted only after that save, with no colors seen.
 - The server starts with the saved challenge, and with no colors seen.
 
-These say when a challenge may be passed. They stop at the shared memory, so that the round that's read from it is the posted one is only tested. So is that a met challenge is then saved and announced, and that the gears turn once a second.
+These say when a challenge may be passed. It's only tested that the judge's challenge is the one that players are shown, that a met challenge is then saved and announced, and that the gears turn once a second.
 
 **Drafts**
 - While a player has a draft, none of their commands but `install` saves or announces a change.
-- Each drafted disk's block is just the draft's pane, and a refused change leaves the draft as it was.
+- Each drafted disk covers just the draft's pane, and a refused change leaves the draft as it was.
 - An install that's refused because its pane has changed leaves the window as it was.
-- `install` ends the draft if the store says that it's saved, and otherwise keeps it as it was.
+- `install` ends the draft if its save succeeds, and otherwise keeps it as it was.
 
-What an install does to the panes, and when it's refused, are only tested.
+What an install does to the panes, which numbers it gives out, and when it's refused, are only tested.
 
 **Replies**
 - All that has been written to a player is sent before their next command runs, so a slow save holds back no earlier reply.
@@ -129,7 +129,7 @@ What an install does to the panes, and when it's refused, are only tested.
 - Before a challenge is posted, it's played on a stack of up to eight disks over its pane. It's proved that no challenge skips that check, and that the check passes only if the colors come in order within two cycles from beat 0.
 - Each save is checked not to skip a challenge or go back to one.
 - Each install is checked to leave no pane over eight layers, which is how it keeps that rule.
-- A new round is checked to follow one that's met.
+- Each new challenge is checked to follow one that's met.
 - A window that's read from disk is checked for its eight layers and its disks' numbers.
 
 **Only tested,** besides what's named above:
