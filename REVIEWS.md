@@ -35,3 +35,26 @@ In simulation:
 
 ### What's called proved
 Two slips, planted in a scratch copy, passed `stet prove`: `restore` forgetting its disk before the save is tried, and a change being confirmed though it was made to a copy of the window. README.md implied that the proofs rule those out, and said that a remove and a restore "always" succeed. The next commit corrects it.
+
+## 2027-01-07, a second look, at 8429a0c
+
+No new bug turned up. The code is the same as above, so the bug with a full hall is still open.
+
+### For the owner to decide
+Each of these was seen on the built server.
+- **"Check with `disks`" can mislead while the disk stays broken.** The sync of `remove 1` was made to fail, and so was every write after it, as on a disk that turns read-only. The reply was ``Sorry: That may not have been saved. Check with `disks`.``, and `disks` still listed #1. After a restart #1 was gone, with nothing to restore. The warning is true, but the check doesn't settle it. When only syncs failed, `disks` was right.
+- **Copying a backup over a running server's files can go unnoticed.** The steps were `remove 4`, `cp backup/* data/` and `remove 5` with no pause, and two more removals over 8 seconds. All were confirmed, and nothing was logged. The server stopped with code 0, and then refused to start, as its data was damaged (code 4). That happened 5 times in 5. With a pause of 5 ms or more after the copy, it refused the changes, logged why, and restarted from the backup, 25 times in 25. This takes an operator's mistake in the middle of a burst of changes. README.md doesn't say to stop the server first.
+- **A player who reads promptly can still miss news.** When 300 players each sent one `set` at once, 99 got `* You missed some news.` It's NOTES.md's limit of 200 lines, which also runs while a player's own change waits its turn. Their own change counts as a line, so it begins at 201 players.
+- **`--empty` isn't remembered until a disk is added.** A window that was started with it, and then restarted without it, got the 16 first disks. Passing `--empty` again didn't clear them.
+
+### What was tried
+All of it was on the built server, where the first review hadn't looked or had only simulated.
+- 30,000 traces of 6,000 random stacks, against a separate model in Jones calculus. Every layer's percentages, kinds of vibration and slants agreed, and each trace's color was the one in `film`. Beats up to the largest that's accepted didn't overflow.
+- Challenges 1 to 26 in real time, each built from its hint and chosen by `film`'s forecast. A watcher saw the colors that `film` gave, and each challenge was announced at the first beat that completed them.
+- 45 cases of a failed write or sync during `remove`, `restore` or `install`, followed by a kill, a shutdown or a retry. No confirmed change was lost or doubled, and a restart showed the same disks.
+- SIGTERM and Ctrl-C with 14 changes waiting for syncs of 0.3 and 6 seconds. Every player got a true answer.
+- The data folder deleted, moved or swapped, and its log cut short or replaced, while in use. The server logged each, and refused changes. After a move or a cut, it confirmed one more change first.
+- Folders written by the builds at 6c93f96, 45f17ec and 562bd4f, opened by this build and then by the old one again. Nothing was lost, and the two builds from before holes refused to open them. A handover by `STET_TAKE_OVER` kept the changes made while the new server waited.
+- Five minutes of silence, also in the middle of a line, a watcher across beat 287, and a client that never reads.
+- A full window with 20,000 installs, 90,000 commands on one connection, and 100 connections flooding `film`. Memory stayed under 7 MB through the first two. In the flood the gears kept time, and a change took at most 60 ms.
+- The server's own output, sent back to it line by line, which changed no disk.
