@@ -1098,3 +1098,46 @@ test "whatever fails, trying a restore again doesn't make a second copy" {
     expect replies.count("You restored") <= copies <= 1
   })
 }
+
+test "installing a draft in which a disk was removed forgets the window's earlier removal" {
+  with_ann_and_bob(() => {
+    _ = send("ann", "remove 3\ndraft c2\nremove 2")
+    expect send("ann", "install") == "You installed c2: #17\n"
+    _ = receive("bob")
+    disks = send("bob", "disks")
+    expect send("ann", "restore") == nothing_to_restore
+    expect send("bob", "disks") == disks
+
+    _ = send("ann", "remove 4")
+    expect send("ann", "restore") == "You restored #18 crystal 5 b1 angle 45\n"
+  })
+}
+
+test "a removal that was restored within the installed draft still forgets the window's" {
+  with_ann_and_bob(() => {
+    _ = send("ann", "remove 3\ndraft c2\nremove 2")
+    expect send("ann", "restore") == "Draft: You restored #3 polarizer c2 angle 90\n"
+    expect send("ann", "install") == "You installed c2: #17 #18\n"
+    expect send("ann", "restore") == nothing_to_restore
+  })
+}
+
+test "an install that's refused forgets no removal" {
+  with_ann_and_bob(() => {
+    _ = send("ann", "remove 3\ndraft c2\nremove 2")
+    _ = send("bob", "set 2 angle 45")
+    expect send("ann", "install").ends_with(has_changed("c2"))
+    _ = send("ann", "discard")
+    expect send("ann", "restore") == "You restored #17 crystal 4 a1 angle 45\n"
+  })
+}
+
+test "installing a draft in which no `remove` succeeded forgets no removal" {
+  with_ann_and_bob(() => {
+    _ = send("ann", "remove 3\ndraft c2 empty")
+    expect send("ann", "remove 9") == "Sorry: There's no disk #9.\n"
+    _ = send("ann", "add polarizer c2")
+    expect send("ann", "install") == "You installed c2: #17\n"
+    expect send("ann", "restore") == "You restored #18 crystal 4 a1 angle 45\n"
+  })
+}
