@@ -3,7 +3,8 @@
 import tasks
 import ./challenges
 import server/scenarios {
-  checkpoint, power_loss, send_sigterm, set_disk_fault, start, wait, write_bytes, write_bytes_until,
+  DiskFault, checkpoint, power_loss, send_sigterm, set_disk_fault, start, wait, write_bytes,
+  write_bytes_until,
 }
 
 with scenarios
@@ -1139,5 +1140,45 @@ test "installing a draft in which no `remove` succeeded forgets no removal" {
     _ = send("ann", "add polarizer c2")
     expect send("ann", "install") == "You installed c2: #17\n"
     expect send("ann", "restore") == "You restored #18 crystal 4 a1 angle 45\n"
+  })
+}
+
+type FailedInstall = refused | unsaved | maybe_saved
+
+// Has ann try to install her draft of c2, in a way that isn't confirmed.
+fn fail_to_install(how: FailedInstall) {
+  (fault, words) = match how {
+    :refused => (DiskFault.ok, has_changed("c2"))
+    :unsaved => (DiskFault.full, "That couldn't be saved.")
+    :maybe_saved => (DiskFault.error, "That may not have been saved. Try `install` again.\n")
+  }
+
+  if how is :refused { _ = send("bob", "set 2 angle 0") }
+  set_disk_fault(fault)
+  expect send("ann", "install").contains(words)
+  set_disk_fault(:ok)
+  wait(10s)
+}
+
+test "however a draft goes, a removal can be restored unless a later one reached the window" {
+  edits: List<Text> = ["remove 2", "remove 9", "restore", "add polarizer c2"]
+  drafted = "{each(edits)}\n{each(edits)}"
+  failures: List<FailedInstall?> = [none, :refused, :unsaved, :maybe_saved]
+  failure = each(failures)
+  ending = each("install anyway", "discard")
+  with_ann_and_bob(() => {
+    has_removed = send("ann", "remove 3\ndraft c2\n{drafted}").contains("Draft: You removed")
+    if failure is some(how) { fail_to_install(how) }
+    is_installed = send("ann", ending).starts_with("You installed")
+    expect is_installed == (ending != "discard")
+
+    // A later draft has nothing of the first one's.
+    expect send("ann", "draft e3\ninstall").contains("You installed e3")
+    reply = send("ann", "restore")
+    if has_removed and is_installed {
+      expect reply == nothing_to_restore
+    } else {
+      expect reply.starts_with("You restored #") and reply.ends_with(" crystal 4 a1 angle 45\n")
+    }
   })
 }
