@@ -1,7 +1,7 @@
 # Notes
 
 ## Open questions
-- **What should `restore` do in a draft?** The ticket doesn't say, and rule 10 keeps it from changing the window. So it works on the draft, as `add` does. A draft remembers its own last removal, which ends with the draft. The last removal from the window is kept meanwhile, and can be restored after `install` or `discard`. The alternatives are to refuse `restore` in a draft, or to have a removal there make the connection forget the window's.
+- **Should the advice on `restore` in a draft change?** With nothing to restore there, but an earlier removal from the window, it says ``You have nothing to restore in this draft. `install` or `discard` it first.`` If a disk was removed and restored in that draft, only `discard` keeps the earlier removal. The reply stays, since the ticket settles the rest of `restore` as built.
 
 ## Rules that must always hold
 1. No layer ever adds light.
@@ -19,6 +19,7 @@
 13. At a hole, a disk is absent for every rule: light, traces, crossed polarizers and the eight layers.
 14. If nothing else changed in between, `remove` and then `restore` leave every pane exactly the light that it had, at every beat.
 15. A restore leaves every other disk as it is, in the same order.
+16. `restore` never puts a disk back in the window once a later `remove` of mine is confirmed, there or in a draft that I installed.
 
 ## Other rules
 - A disk's angle is where it stands at beat 0, whenever it was added, so two disks with one gear stay in step.
@@ -46,3 +47,4 @@
 - After an install that may not have been saved, the player is told to install again, since `disks` would show their draft.
 - A `remove` that may not have been saved isn't remembered, so `restore` still puts back the one before it.
 - A restore that's refused because a pane is full counts against the limit on changes. One with nothing to restore doesn't.
+- In a draft, `restore` works on the draft alone, and no disk crosses between a draft and the window. The last removal from the window is kept meanwhile, and can be restored after `discard`, or after installing a draft that had no successful `remove`.

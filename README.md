@@ -57,7 +57,7 @@ A challenge's colors have to appear in order. Other colors may come between, but
 
 `restore` puts back the disk that you last took out with `remove`, with the kind, thickness, panes, holes, angle and gear that it had, and with the next number. It goes just after the disk that it followed in `disks`, wherever that one is now. If that number is gone, it follows the one that was before that, and so on, or else goes first.
 
-Your connection remembers only its last confirmed removal, until you restore it or disconnect. Other changes don't make it forget, and disks that an install takes away aren't remembered. A restore is saved, counted, announced and judged as an `add` is. One that's refused, or may not have been saved, can be tried again.
+Your connection remembers only its last confirmed removal, until you restore it, disconnect, or install a draft in which you removed a disk. Other changes don't make it forget, and disks that an install takes away aren't remembered. A restore is saved, counted, announced and judged as an `add` is. One that's refused, or may not have been saved, can be tried again.
 
 ### Drafts
 
@@ -70,7 +70,7 @@ A draft lets you experiment on one pane without anyone else seeing it. This is a
 
 While you draft, `add`, `set`, `move`, `remove`, `restore` and `disks` work on the draft, as do `trace`, `film` and `watch` of its pane, and their replies begin `Draft: `. Everything else still concerns the shared window. A draft numbers its own disks from 1, and each covers just its pane. Its changes aren't saved, announced, judged or counted against the limit on changes, and others' changes never alter it. You have one draft at most, and disconnecting loses it.
 
-A draft remembers its own last removal, which ends with the draft. A disk that you removed from the window beforehand can be restored once the draft is installed or discarded.
+A draft remembers its own last removal, which ends with the draft. Once you've installed a draft in which you removed a disk, you have nothing to restore, even if you restored that disk within the draft. Otherwise, a disk that you removed from the window beforehand can be restored once the draft ends. Nothing is forgotten if you discard the draft, or if its install is refused or may not have been saved.
 
 `install` makes the pane's stack exactly the draft's, in one change, and ends the draft. The drafted disks go last in the window, with fresh numbers. It's refused if the pane's kinds, thicknesses, angles, gears or order differ from when you began, and `install anyway` skips that check. An install that's refused, or may not have been saved, keeps the draft.
 
@@ -119,6 +119,7 @@ These say when a challenge may be passed. It's only tested that the judge's chal
 - Each drafted disk covers just the draft's pane, and a refused change leaves the draft as it was.
 - An install that's refused because its pane has changed leaves the window as it was.
 - `install` ends the draft if its save succeeds, and otherwise keeps it as it was.
+- A saved install of a draft that has recorded a removal leaves its player nothing to restore, and any other install leaves them what they had. No later change to a draft erases that record. That each successful `remove` makes it, and nothing else does, is only tested.
 
 What an install does to the panes, which numbers it gives out, and when it's refused, are only tested.
 

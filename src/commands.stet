@@ -143,12 +143,22 @@ fn install(edit player: Player, anyway: Bool) -> Text {
     identical(player.draft, old player.draft)
   }
 
+  // A removal in the draft then supersedes the last one from the window, which is otherwise kept.
+  spec has_removed = (old player).draft is some(drafted) and drafted.has_removed
+  claim if has_removed and saved_state.Database.change returned _ { player.last_removal is none }
+  claim saved_state.Database.change returned _ or identical(player, old player)
+  claim has_removed or identical(player.last_removal, old player.last_removal)
+
   draft = player.draft else return no_draft
   reply = change(edit player, "installed", (window, _) => {
     describe_stack(draft.pane, draft.install(edit window, anyway))
   })
 
-  if reply.starts_with("You ") { player.draft = none }
+  if reply.starts_with("You ") {
+    player.draft = none
+    if draft.has_removed { player.last_removal = none }
+  }
+
   reply
 }
 

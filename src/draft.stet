@@ -9,10 +9,16 @@ pub type Draft {
   pub readonly pane: Pane,
   pub readonly window: Window,
   pub readonly last_removal: Removal? = none,  // from this draft, until it's restored
+  pub readonly has_removed: Bool = false,  // a disk from this draft, even one that's since restored
   original: List<Disk>,  // copies of the shared pane's disks, from when the draft began
 }
   // Each disk covers just the draft's pane.
   claim every layer in @window.layers { layer.disk.area == @pane.area() }
+  // Every removal counts, and nothing takes that back.
+  claim if @last_removal is not none { @has_removed }
+  claim every method {
+    if old @has_removed { @has_removed }
+  }
 
 // What a new draft holds.
 pub type Start = copies | empty
@@ -44,6 +50,7 @@ pub fn Draft.change(
 
   @window = changed
   @last_removal = last_removal
+  if last_removal is not none { @has_removed = true }
   layer
 }
 

@@ -982,8 +982,9 @@ test "a removal is remembered by its connection, and not by a name" {
   })
 }
 
-test "a draft restores only its own disks, and the window's removal waits until it ends" {
-  (ending, next_id) = each(("discard", 17), ("install", 18))
+test "a draft restores only its own disks, and the window's removal waits for a discard" {
+  (ending, restored) =
+    each(("discard", "You restored #17 crystal 4 a1 angle 45\n"), ("install", nothing_to_restore))
   with_ann_and_bob(() => {
     _ = send("ann", "remove 3\ndraft c2")
     _ = receive("bob")
@@ -996,7 +997,7 @@ test "a draft restores only its own disks, and the window's removal waits until 
     expect receive("bob") == ""
 
     _ = send("ann", "remove 2\n{ending}")
-    expect send("ann", "restore") == "You restored #{next_id} crystal 4 a1 angle 45\n"
+    expect send("ann", "restore") == restored
     expect send("ann", "restore") == nothing_to_restore
     expect send("ann", "draft c2\nrestore") == "Drafting c2.\n{nothing_to_restore}"
   })

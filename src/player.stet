@@ -30,7 +30,7 @@ pub data Player {
   style: Style = :plain,
   watch: Watch? = none,
   draft: Draft? = none,
-  last_removal: Removal? = none,  // from the shared window, until it's restored
+  last_removal: Removal? = none,  // from the shared window, until it's restored or superseded
 }
 
 pub fn Player.title(self) -> Text { @name else "guest{@id}" }

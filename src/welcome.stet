@@ -40,7 +40,9 @@ pub const help: Str = """
   only between polarizers. An angle is where a disk stands at beat 0, in steps of
   15 degrees. Gear +2 turns it two steps a beat, and -1/3 one back every 3 beats.
   A restored disk has its old settings, holes and place, and a new number. Only
-  your last removal is remembered, until you restore it or disconnect.
+  your last removal is remembered, until you restore it or disconnect. Installing
+  a draft in which you removed a disk forgets it too, even if you restored that
+  disk in the draft.
   While you draft, add, set, move, remove, restore and disks work on the draft, as
   do trace, film and watch of its pane. If the pane has changed since you began,
   only `install anyway` replaces it. Installing cuts a hole in each disk that lay
