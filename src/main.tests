@@ -3,7 +3,7 @@
 import tasks
 import ./challenges
 import server/scenarios {
-  DiskFault, checkpoint, power_loss, send_sigterm, set_disk_fault, start, wait, write_bytes,
+  DiskFault, checkpoint, kill, power_loss, send_sigterm, set_disk_fault, start, wait, write_bytes,
   write_bytes_until,
 }
 
@@ -594,6 +594,26 @@ test "the first disks don't come back once players have removed them" {
     send_sigterm()
     start([])
     expect send("bo", "disks") == "The window has no disks.\n"
+  })
+}
+
+fn flags(is_empty: Bool) -> List<Text> {
+  if is_empty { ["--listen", "127.0.0.1:8090", "--empty"] } else { ["--listen", "127.0.0.1:8090"] }
+}
+
+test "a window that began empty stays so when it's started without --empty" {
+  with_server(() => {
+    kill()
+    start(flags(is_empty: false))
+    expect send("ann", "disks") == "The window has no disks.\n"
+    expect send("ann", "add polarizer a1") == "You added #1 polarizer a1 angle 0\n"
+  })
+}
+
+test "a window that began with the first disks keeps them when it's started with --empty" {
+  scenarios.run(main, settings: ["--listen", "127.0.0.1:8090"], () => {
+    start(flags(is_empty: true))
+    expect listed_numbers("ann") == "1 2 3 4 5 6 7 8 9 10 11 12 13 14 15 16"
   })
 }
 
