@@ -617,6 +617,45 @@ test "a window that began with the first disks keeps them when it's started with
   })
 }
 
+test "no restart changes the disks or the next number, whatever its flags" {
+  begins_empty = each(true, false)
+  lines = each(
+    "look",
+    "remove 99",
+    "draft a1 empty\ninstall",
+    "add polarizer a1",
+    "add polarizer a1{List.filled_by(17, at => "\nremove {at + 1}").join("")}",
+  )
+  stop = each("shutdown", "kill", "power cut")
+  restarts = each([true, false], [false, true])
+  scenarios.run(main, autostart: false, () => {
+    start(flags(begins_empty))
+    added = send("ann", lines).count("You added")
+    disks = send("ann", "disks")
+    for at, is_empty in restarts {
+      if stop == "kill" { kill() } else if stop == "power cut" { power_loss() }
+      start(flags(is_empty))
+      expect send("inspector-{at}", "disks") == disks
+    }
+
+    next_id = added + if begins_empty { 1 } else { 17 }
+    expect send("bo", "add polarizer a2") == "You added #{next_id} polarizer a2 angle 0\n"
+  })
+}
+
+test "whatever fails as a window begins, the disks that a player is first shown are kept" {
+  begins_empty = each(true, false)
+  scenarios.run(main, autostart: false, () => {
+    simulate(() => start(flags(begins_empty)))
+    disks = send("ann", "disks")
+    expect disks.count("#") == if begins_empty { 0 } else { 16 }
+
+    power_loss()
+    start(flags(not begins_empty))
+    expect send("bo", "disks") == disks
+  })
+}
+
 test "players who build each recipe meet one challenge after another" {
   with_server(() => {
     var next_id = 1
