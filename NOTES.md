@@ -20,6 +20,7 @@
 14. If nothing else changed in between, `remove` and then `restore` leave every pane exactly the light that it had, at every beat.
 15. A restore leaves every other disk as it is, in the same order.
 16. `restore` never puts a disk back in the window once a later `remove` of mine is confirmed, there or in a draft that I installed.
+17. A restart, with or without `--empty`, leaves the window just the disks that it was confirmed to have, even if that's none.
 
 ## Other rules
 - A disk's angle is where it stands at beat 0, whenever it was added, so two disks with one gear stay in step.
@@ -35,6 +36,7 @@
 - The pane is judged once a beat, so a change that's undone within one beat doesn't start a challenge over, though `look` can show its color.
 - Challenges never end and can't be skipped. They're the same on every server, are always in row 2 or 3, and grow from two colors to five.
 - A restart keeps the disks and the challenge's number. It begins again at beat 0, with none of the challenge's colors seen.
+- A new window's first disks, or that it has none, are saved before the server listens, so it doesn't start if that save fails. A window that an older build saved, and that has never had a disk, counts as new once more. An older build won't open a window that this one began with `--empty`.
 - A challenge is announced as met only once that's saved. The gears wait for that save.
 - Names are 1 to 20 letters and digits, in lower case. They're only labels, so two players may have the same one.
 - Lines of news begin with `* `, and refusals with `Sorry: `. A player who falls over 200 lines of news behind is told that they missed some, and a slow watcher skips beats.

@@ -9,7 +9,7 @@ Each of the 24 panes is a stack of turning disks, and one disk may overlap many 
     stet build
     tmp/main --listen 127.0.0.1:9000
 
-The window is saved in the folder `data`, or in the one that `--data` names. A new window has a few disks to start from, unless you pass `--empty`. There are no accounts, so anyone who can reach the port can change any disk.
+The window is saved in the folder `data`, or in the one that `--data` names. A new window has a few disks to start from, unless you pass `--empty`. That's settled once, when the window is new, and at a later start `--empty` or its absence changes nothing. There are no accounts, so anyone who can reach the port can change any disk.
 
 ## Playing
 
@@ -142,5 +142,6 @@ What an install does to the panes, which numbers it gives out, and when it's ref
 - An install gives its pane exactly the draft's disks, and leaves every other pane's as they were.
 - An install is whole or not made at all, through races, failures and a power cut, and without `anyway` doesn't replace a stack that has changed.
 - A shutdown answers each change that's under way, truthfully.
+- A restart keeps the window's disks, even if that's none, with or without `--empty`.
 - A data folder in the first saved layout still loads.
 - A script runs the built server with every pane full and 300 watchers, who then all draft one pane. A hundred of them race to install it.

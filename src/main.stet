@@ -16,6 +16,7 @@ import ./stage { Live, Stage }
 import ./state { State, database }
 import ./talk
 import ./welcome
+import ./window { Window }
 
 // Only the clockwork turns the gears or moves on to another challenge, so its claims cover them
 // all.
@@ -61,11 +62,9 @@ fn main() {
   options = cli.read<Options>("window")
   folder: Path = options.data?.path() else "data"
   with saved_state.Store = database.open_in(folder, saved_state.Options {}) {
-    if database.state().window.is_new() and not options.empty {
-      database.change(rules.no_caller(), (state, _) => {
-        // The saved state's rules are proved from what a change itself tests.
-        if state.window.is_new() { state.window = welcome.first_window }
-      })
+    if database.state().is_new() {
+      first = if options.empty { Window() } else { welcome.first_window }
+      database.change(rules.no_caller(), (state, _) => state.begin(first))
     }
 
     with Live = stage.new(Round(database.state().challenge)), Turn = Semaphore(1) {

@@ -324,7 +324,9 @@ const first_layout = embed "../test/first_layout/"
 test "a window that was saved in the first layout still loads" {
   paths = first_layout.map(file => "data/{file.0}")
   files = List.filled_by(paths.size, at => (paths[at][..], first_layout[at].1[..]))
-  scenarios.run(main, settings: ["--listen", "127.0.0.1:8090"], files: files, () => {
+  is_empty = each(true, false)
+  scenarios.run(main, autostart: false, files: files, () => {
+    start(flags(is_empty))
     expect send("ann", "disks") == """
       #4 crystal 12 a3-f4 angle 345 gear -6/4
       #1 polarizer c2 angle 0
@@ -646,7 +648,11 @@ test "no restart changes the disks or the next number, whatever its flags" {
 test "whatever fails as a window begins, the disks that a player is first shown are kept" {
   begins_empty = each(true, false)
   scenarios.run(main, autostart: false, () => {
-    simulate(() => start(flags(begins_empty)))
+    simulate(() => {
+      start(flags(begins_empty))
+      wait(1m)  // A simulation delays the disk, and `start` returns before the server listens.
+    })
+
     disks = send("ann", "disks")
     expect disks.count("#") == if begins_empty { 0 } else { 16 }
 

@@ -8,9 +8,24 @@ import ./window { Window }
 pub type State {
   pub window: Window = Window(),
   pub readonly challenge: Number = 1,  // the first one that hasn't been met
+  began_empty: Bool = false,
 }
 
 pub State is store.Tables
+
+// Whether the window has still to get its first disks, or none.
+pub fn State.is_new(self) -> Bool { @window.is_new() and not @began_empty }
+
+// Gives a new window these disks, which may be none. A window only begins once.
+pub fn State.begin(edit self, first: Window) {
+  claim not @is_new()
+  claim if (old self).is_new() { @window == first } else { identical(self, old self) }
+  claim @challenge == old @challenge
+
+  if not @is_new() { return }
+  @window = first
+  @began_empty = first.is_new()
+}
 
 // Returns the next challenge's number. A save that seemed to fail may have been made, so calling
 // this again for the same challenge changes nothing more.

@@ -1,4 +1,4 @@
-// These break each rule on purpose. No command does, so nothing else would notice a weaker rule.
+// These make states that no command does, so nothing else would notice a weaker rule.
 import ./disks { Disk }
 import ./panes { Area, Pane }
 
@@ -25,6 +25,11 @@ test "a removed disk's number can't be brought back, or made free again" {
   expect not is_allowed(before, state_after(added: 2, removed: []))
   expect not is_allowed(before, state_after(added: 1, removed: []))
   expect not is_allowed(before, State {})
+}
+
+test "a window that was saved with no record of its beginning is only new if it never had a disk" {
+  expect state_after(added: 0, removed: []).is_new()
+  expect not state_after(added: 1, removed: each([], [1])).is_new()
 }
 
 test "a challenge can't be skipped or posted again" {
