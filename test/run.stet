@@ -6,28 +6,9 @@ import exec
 import net
 import settings
 import unix
+import ./client { ask, check, read_until, start_server }
 
 const crowd_size = 300
-
-// Returns all that has arrived by the time `marker` has.
-fn read_until(client: net.Conn, marker: Str) -> Text {
-  var bytes = List<u8>()
-  while not bytes.contains(marker) {
-    bytes.extend(client.next() else panic("the server closed a connection"))
-  }
-
-  bytes.utf8_lossy()
-}
-
-// Sends commands, and returns their replies. A last command of our own marks where those end.
-fn ask(client: net.Conn, lines: Str) -> Text {
-  client.add("{lines}\nname done\n".bytes)
-  read_until(client, "You are done.\n")
-}
-
-fn check(holds: Bool, what: Literal) {
-  if not holds { panic(what) }
-}
 
 fn fill_every_pane(builder: net.Conn) {
   var lines = List<Text>()
@@ -63,12 +44,8 @@ fn race_to_install(crowd: [net.Conn]) {
 }
 
 fn main() {
-  program = Env.get("PROGRAM") else panic("PROGRAM isn't set")
   port = settings.port("PORT") else panic("PORT isn't set")
-  command = exec.any_program(program, ["--listen", "127.0.0.1:{port}", "--empty"])
-  :started(server) = exec.start(command, exec.Start { output: :pipe, error: :inherit })
-    else panic("the server didn't start")
-  if Exec.stream(server, :output)?.next() is none { panic("the server didn't start") }
+  server = start_server(port)
 
   builder = net.connect("127.0.0.1", port)
   fill_every_pane(builder)
