@@ -2,7 +2,7 @@
 import exec
 import net
 
-// Starts a server on a new, empty window, and returns once it's listening.
+// Starts a server whose window begins empty, and returns once it's listening.
 pub fn start_server(port: net.Port, limits: [exec.ResourceLimit] = []) -> exec.Child {
   program = Env.get("PROGRAM") else panic("PROGRAM isn't set")
   command = exec.any_program(program, ["--listen", "127.0.0.1:{port}", "--empty"])

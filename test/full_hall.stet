@@ -1,4 +1,5 @@
 // Fills the built server's hall. A simulated one has too many places for that.
+import error
 import exec
 import net
 import settings
@@ -57,9 +58,56 @@ fn a_reader_keeps_her_place(port: net.Port) {
   _ = enter(port)
 }
 
+// The server takes a moment to notice that someone has left.
+fn take_free_place(port: net.Port) -> net.Conn {
+  for _ in 0..100 {
+    player = net.connect("127.0.0.1", port)
+    if read_until(player, "\n") != hall_is_full { return player }
+    _ = tasks.sleep(100ms)
+  }
+
+  panic("a place that was left didn't become free")
+}
+
+// Whatever players have typed, and whenever newcomers arrive, a place only changes hands when its
+// holder leaves.
+fn only_leaving_frees_a_place(port: net.Port) {
+  typed = ["", "loo", "\n", "dance\n", "look\n", "watch c2\n", "draft c2\n"]
+  var players = List<net.Conn>()
+  for at in 0..places {
+    players.push(enter(port))
+    players[at].add(typed[at % typed.size].bytes)
+  }
+
+  for pause in [0s, long_silence] {
+    _ = tasks.sleep(pause)
+    for _ in 0..20 { check_turned_away(port) }
+  }
+
+  // Each kind of player leaves in each way: by hanging up, by quitting, and by too long a line.
+  for last_words in ["", "\nquit\n", "x".repeat(300)] {
+    for _ in typed {
+      leaver = players.remove(0)
+      leaver.add(last_words.bytes)
+      if last_words.is_empty() { Net.close(leaver) }
+      players.push(take_free_place(port))
+      check_turned_away(port)
+    }
+  }
+
+  for player in players {
+    check(not ask(player, "").contains("hall"), "a player was thrown out")
+  }
+}
+
+fn with_small_hall(port: net.Port, scenario: fn() fails error.Error) {
+  server = start_server(port, [file_limit])
+  scenario()
+  _ = exec.stop(server, :term, 10s)
+}
+
 fn main() {
   port = settings.port("PORT") else panic("PORT isn't set")
-  server = start_server(port, [file_limit])
-  a_reader_keeps_her_place(port)
-  _ = exec.stop(server, :term, 10s)
+  with_small_hall(port, () => only_leaving_frees_a_place(port))
+  with_small_hall(port, () => a_reader_keeps_her_place(port))
 }
