@@ -21,6 +21,7 @@
 15. A restore leaves every other disk as it is, in the same order.
 16. `restore` never puts a disk back in the window once a later `remove` of mine is confirmed, there or in a draft that I installed.
 17. A restart, with or without `--empty`, leaves the window just the disks that it was confirmed to have, even if that's none.
+18. A newcomer never costs anyone their place.
 
 ## Other rules
 - A disk's angle is where it stands at beat 0, whenever it was added, so two disks with one gear stay in step.
@@ -41,7 +42,7 @@
 - Names are 1 to 20 letters and digits, in lower case. They're only labels, so two players may have the same one.
 - Lines of news begin with `* `, and refusals with `Sorry: `. A player who falls over 200 lines of news behind is told that they missed some, and a slow watcher skips beats.
 - A mistyped command keeps the connection open. A line of over 256 bytes closes it, as does one that begins an HTTP request, or not reading for a minute once output has backed up. Silence doesn't, even in the middle of a line. A last line with no newline is ignored.
-- When the hall is full, a silent player keeps their place, and a newcomer is turned away. One Internet address may hold half of the places, and one on a private network all of them.
+- When the hall is full, a newcomer is turned away with no greeting. Anyone who has been greeted keeps their place, whether or not they have typed, and a place that someone leaves is free again. One Internet address may hold half of the places, and one on a private network all of them.
 - One address may make 500 changes at once, and then 10 a second. Changes are saved one at a time, so a slow disk makes everyone's wait.
 - If the disk fails or a shutdown runs out of time during a save, the player is told that the change may not have been saved, and nobody else is told of it.
 - `install` compares the pane with how it was when the draft began, even for an empty draft, so a change that has since been undone doesn't stop it. Gears are compared as they were given, so `0/2` differs from `0`.

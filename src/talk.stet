@@ -16,7 +16,8 @@ import ./welcome
 const max_line_size = 256
 
 pub const options: listener.Options = listener.Options {
-  idle_timeout: forever,  // A player may only watch. TCP keepalive drops one who has gone.
+  idle_timeout: forever,    // A player may only watch. TCP keepalive drops one who has gone.
+  evict_when_full: :never,  // Nor does a player have to type anything to keep their place.
   shutdown_timeout: 4s,
   files_per_connection: 0,
   memory_per_connection: 64 << 10,

@@ -96,7 +96,7 @@ fn only_leaving_frees_a_place(port: net.Port) {
   }
 
   for player in players {
-    check(not ask(player, "").contains("hall"), "a player was thrown out")
+    check(not ask(player, "").contains(hall_is_full), "a player was thrown out")
   }
 }
 
