@@ -350,6 +350,17 @@ test "a change that can't be saved isn't shown" {
   })
 }
 
+const maybe_saved =
+  "Sorry: That may not have been saved. Check with `disks`, and again if the server restarts.\n"
+
+test "after a save that may have been made, the advice doesn't promise that `disks` settles it" {
+  with_ann_and_bob(() => {
+    set_disk_fault(:error)
+    expect send("ann", "remove 1") == maybe_saved
+    expect receive("bob") == ""
+  })
+}
+
 test "a pasted change is confirmed without waiting for the ones after it" {
   with_server(() => {
     _ = receive("ann")
