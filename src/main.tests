@@ -222,9 +222,15 @@ test "whatever fails, a disk that was confirmed is kept" {
 const three_disks = "add polarizer a1\nadd crystal 2 b1\nadd polarizer c1"
 
 // Whether this reply is true of a change that was kept, or of one that wasn't. A player who was cut
-// off, or told that it may not have been saved, has been promised neither.
+// off, or told that it may not have been saved, has been promised neither, so long as the
+// advice allows for a restart finding otherwise than `disks` does.
 fn is_truthful(reply: Str, is_kept: Bool) -> Bool {
   answers = reply.lines().filter(line => not line.starts_with("* "))
+  doubts = answers.filter(line => line.contains("may not have"))
+  if doubts.any(line => "{line}\n" != maybe_saved and not line.ends_with("Try `install` again.")) {
+    return false
+  }
+
   if answers.any(line => line.starts_with("You ") or line.contains("are saved")) { return is_kept }
   is_refused = answers.any(line => line.starts_with("Sorry:") and not line.contains("may not have"))
   not (is_refused and is_kept)
