@@ -53,6 +53,8 @@ Angles are in steps of 15 degrees. Gear `+2` turns a disk two steps at each beat
 
 A challenge's colors have to appear in order. Other colors may come between, but it starts over if one of its own comes out of turn, or if anyone changes the disks in its pane. A change that's undone within one beat doesn't start it over.
 
+If the server's storage fails during a change, you may be told ``Sorry: That may not have been saved. Check with `disks`, and again if the server restarts.`` The server can't know whether that change reached the storage. While the storage stays broken, `disks` shows the window without it, and a restart may then find that it was made.
+
 ### Restoring a disk
 
 `restore` puts back the disk that you last took out with `remove`, with the kind, thickness, panes, holes, angle and gear that it had, and with the next number. It goes just after the disk that it followed in `disks`, wherever that one is now. If that number is gone, it follows the one that was before that, and so on, or else goes first.

@@ -208,8 +208,14 @@ fn save_and_announce(
         Log.line("can't save a change: {failure}")
         if failure.had_no_effect() { return not_saved }
 
-        // To a player who's drafting, `disks` would only show the draft.
-        advice = if player.draft is none { "Check with `disks`." } else { "Try `install` again." }
+        // While the storage is broken, it may hold a change that `disks` doesn't show. To a player
+        // who's drafting, `disks` would only show the draft.
+        advice = if player.draft is none {
+          "Check with `disks`, and again if the server restarts."
+        } else {
+          "Try `install` again."
+        }
+
         return "Sorry: That may not have been saved. {advice}\n"
       }
     }

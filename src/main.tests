@@ -1165,7 +1165,7 @@ test "a change that may not have been saved leaves the same disk to restore" {
   with_server(() => {
     _ = send("ann", "{three_disks}\nremove 2")
     set_disk_fault(:error)
-    expect send("ann", line) == "Sorry: That may not have been saved. Check with `disks`.\n"
+    expect send("ann", line) == maybe_saved
     set_disk_fault(:ok)
     wait(1m)
     expect send("ann", "restore") == "You restored #4 crystal 2 b1 angle 0\n"
