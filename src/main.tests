@@ -90,6 +90,16 @@ test "a trace of a later cycle is the same, and a film needs no waiting" {
   })
 }
 
+test "a beat that's refused is answered with the range of beats" {
+  with_server(() => {
+    expect send("ann", "trace c2 at 72057594037927936").starts_with("c2 at beat 72057594037927936,")
+    for beat in ["72057594037927937", "-1", "soon"] {
+      expect send("ann", "trace c2 at {beat}")
+        == "Sorry: A beat is a whole number, from 0 to 72057594037927936.\n"
+    }
+  })
+}
+
 test "the others hear of each change once, by its author's name" {
   with_server(() => {
     expect send("ann", "name Ann") == "You are ann.\n"
