@@ -38,3 +38,35 @@ test "a bad change is refused" {
 test "no line makes the parser panic" (line: Text) {
   _ = parse(line) catch _ { return }
 }
+
+// Whether a player who read this advice would take the number to be allowed.
+fn seems_allowed(number: i128, advice: Str) -> Bool {
+  words = advice.words().map(word => word.trim_chars(ascii_set(",.")))
+  for at in 1..words.size {
+    stated = words[at].to_int() else continue
+    is_ruled_out = match words[at - 1] {
+      "from" => number < stated
+      "to" => number > stated
+      "of" => number % stated != 0
+      else => false
+    }
+
+    if is_ruled_out { return false }
+  }
+
+  true
+}
+
+test "a number is only refused with a rule that it breaks" {
+  line = each("trace c2 at N", "add crystal N c2", "add polarizer c2 angle N", "set 1 angle N")
+  for bits in 0..=100 {
+    for offset in -15..=15 {
+      for sign in [1, -1] {
+        number = sign * (i128(1) << bits) + offset
+        _ = parse(line.replace("N", "{number}")) catch e {
+          expect not seems_allowed(number, e.advice)
+        }
+      }
+    }
+  }
+}
