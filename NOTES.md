@@ -26,6 +26,7 @@
 ## Other rules
 - A disk's angle is where it stands at beat 0, whenever it was added, so two disks with one gear stay in step.
 - A gear is up to 6 steps either way, once in 1 to 4 beats. A disk overlaps any rectangle of panes.
+- `trace` takes a beat from 0 to 72057594037927936 (2^56), and any other is refused with that range. An angle is only refused with its range if it doesn't fit in 64 bits.
 - If a command gives a setting twice, the last one counts.
 - Sunlight is unpolarized, and the disks are perfect: a crystal absorbs nothing.
 - A color is named by the shade that's shown. Under about 4% of sunlight in all three colors is black, and the half that one polarizer passes is still white.

@@ -4,7 +4,7 @@ import ./draft { Start }
 import ./paint { Style }
 import ./panes { Area, Pane }
 import ./player { Name, max_name_size }
-import ./turning { Angle, Beat, Gear, degrees_per_step, max_gear_beats, max_gear_steps }
+import ./turning { Angle, Beat, Gear, degrees_per_step, max_beat, max_gear_beats, max_gear_steps }
 import ./window { Place }
 
 pub type Command =
@@ -117,7 +117,7 @@ fn parse_id(word: Str) -> Int {
 
 fn parse_beat(word: Str) -> Beat {
   if word.to_int() is some(number) and Beat.of(number) is some(beat) { return beat }
-  refuse("A beat is a whole number, from 0 on.")
+  refuse("A beat is a whole number, from 0 to {max_beat}.")
 }
 
 fn parse_pane(word: Str) -> Pane {
@@ -134,7 +134,17 @@ fn parse_thickness(word: Str) -> Thickness {
 }
 
 fn parse_angle(word: Str) -> Angle {
-  turning.parse_angle(word) else refuse("An angle is a multiple of {degrees_per_step} degrees.")
+  if turning.parse_angle(word) is some(angle) { return angle }
+
+  largest = Int.max_value() / degrees_per_step * degrees_per_step
+  range = if is_too_large(word) { ", from -{largest} to {largest}" } else { "" }
+  refuse("An angle is a multiple of {degrees_per_step} degrees{range}.")
+}
+
+// Whether this is a whole number that doesn't fit in an Int.
+fn is_too_large(word: Str) -> Bool {
+  digits = word.strip_prefix("-") else word.trim_prefix("+")
+  word.to_int() is none and not digits.is_empty() and digits.bytes.all(byte => byte.is_digit())
 }
 
 fn parse_gear(word: Str) -> Gear {

@@ -39,6 +39,14 @@ test "no line makes the parser panic" (line: Text) {
   _ = parse(line) catch _ { return }
 }
 
+test "only an angle that's too large is told the range" {
+  rule = "An angle is a multiple of 15 degrees"
+  expect parse("set 1 angle {each("10", "1.5", "-", "steep")}") fails e and e.advice == "{rule}."
+  expect parse("set 1 angle {each("", "+", "-")}9223372036854775815") fails too_large
+    and too_large.advice == "{rule}, from -9223372036854775800 to 9223372036854775800."
+  expect parse("set 1 angle {each("", "-")}9223372036854775800") is :set(_, _)
+}
+
 // Whether a player who read this advice would take the number to be allowed.
 fn seems_allowed(number: i128, advice: Str) -> Bool {
   words = advice.words().map(word => word.trim_chars(ascii_set(",.")))

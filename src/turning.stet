@@ -4,12 +4,13 @@ pub const steps_per_turn = 24
 pub const degrees_per_step = 15
 pub const max_gear_steps = 6
 pub const max_gear_beats = 4
+pub const max_beat = 1 << 56
 
 // After this many beats, every gear has made a whole number of turns.
 pub const cycle = 288
 
 pub type Angle = Int where 0 <= it < steps_per_turn
-pub type Beat = Size
+pub type Beat = Int where 0 <= it <= max_beat
 
 // A gear turns its disk by `steps` once in every `beats`.
 pub type GearSteps = Int where -max_gear_steps <= it <= max_gear_steps
