@@ -147,4 +147,4 @@ What an install does to the panes, which numbers it gives out, and when it's ref
 - A restart keeps the window's disks, even if that's none, with or without `--empty`.
 - A data folder in the first saved layout still loads.
 - A script runs the built server with every pane full and 300 watchers, who then all draft one pane. A hundred of them race to install it.
-- Another fills the hall. Everyone in it keeps their place, whatever they have typed, and a newcomer only gets one that someone has left.
+- Another script fills the hall. Everyone in it keeps their place, whatever they have typed, and a newcomer only gets one that someone has left.

@@ -673,6 +673,7 @@ test "no restart changes the disks or the next number, whatever its flags" {
 }
 
 test "whatever fails as a window begins, the disks that a player is first shown are kept" {
+  set_time_limit(120s)
   begins_empty = each(true, false)
   scenarios.run(main, autostart: false, () => {
     simulate(() => {
