@@ -37,7 +37,7 @@ pub proof fn turns_in_whole_steps(gear: Gear, start: Angle, beat: Beat, next: Be
 
   spec steps = if next % gear.beats == 0 { gear.steps } else { 0 }
   claim gear.angle_at(start, next) == (gear.angle_at(start, beat) + steps).floor_mod(24) by {
-    cases gear.beats
+    cases gear.beats  // Each case divides by a constant.
   }
 }
 
