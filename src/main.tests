@@ -2,6 +2,11 @@
 // a race can be repeated.
 import tasks
 import ./challenges
+import ./scenes/helpers {
+  Beginning, before_any_server, disks_after_power_loss, first_answer, has_changed, is_truthful,
+  listed_numbers, maybe_saved, name_ann_and_bob, receive, send, start_server, three_disks,
+  traced_numbers, with_server,
+}
 import server/scenarios {
   DiskFault, checkpoint, kill, power_loss, send_sigterm, set_disk_fault, start, wait, write_bytes,
   write_bytes_until,
@@ -9,32 +14,18 @@ import server/scenarios {
 
 with scenarios
 
-fn with_server(scenario: fn()) {
-  scenarios.run(main, settings: ["--listen", "127.0.0.1:8090", "--empty"], scenario)
-}
-
-// Sends a line on the player's connection, which stays open, and returns what arrives. That leaves
-// out the greeting and the seven-line frame that a new connection begins with.
-fn send(player: Str, line: Str) -> Text {
-  reply = write_bytes(player, "{line}\n", 1s).bytes().utf8_lossy()
-  rest = reply.strip_prefix(welcome.greeting) else return reply
-  rest.lines().map(each => "{each}\n")[7..].join("")
-}
-
-fn receive(player: Str) -> Text { write_bytes(player, "", 100ms).bytes().utf8_lossy() }
-
 test "players share one window, and a mistake doesn't close the connection" {
-  with_server(() => {
+  with_server(:empty, () => {
     expect send("ann", "dance") == "Sorry: I don't know that command. `help` lists them.\n"
     expect send("ann", "ADD polarizer B2-c3\r") == "You added #1 polarizer b2-c3 angle 0\n"
-    _ = send("bo", "add crystal 6 c2 gear -1/2 angle -45")
+    _ = send("bob", "add crystal 6 c2 gear -1/2 angle -45")
     expect send("cy", "disks")
       == "#1 polarizer b2-c3 angle 0\n#2 crystal 6 c2 angle 315 gear -1/2\n"
   })
 }
 
 test "a dark layer that turns makes a black pane shine" {
-  with_server(() => {
+  with_server(:empty, () => {
     _ = send("ann", "add polarizer b2-c2")
     _ = send("ann", "add polarizer c2 gear +1")
     _ = send("ann", "add polarizer b2-c3 angle 90")
@@ -56,27 +47,27 @@ test "a dark layer that turns makes a black pane shine" {
 }
 
 test "anyone can set, move and remove a disk" {
-  with_server(() => {
+  with_server(:empty, () => {
     _ = send("ann", "add polarizer b2")
     _ = send("ann", "add polarizer b2 angle 90")
     _ = send("ann", "add crystal 1 b2 before 2")
-    expect send("bo", "set #3 thickness 6 angle 45 panes b2-c2 gear 0")
+    expect send("bob", "set #3 thickness 6 angle 45 panes b2-c2 gear 0")
       == "You set #3 crystal 6 b2-c2 angle 45\n"
-    expect send("bo", "look").contains("2  white   blue    white")
+    expect send("bob", "look").contains("2  white   blue    white")
 
-    expect send("bo", "move 3 after 2") == "You moved #3 crystal 6 b2-c2 angle 45\n"
-    expect send("bo", "look").contains("2  white   black   white")
+    expect send("bob", "move 3 after 2") == "You moved #3 crystal 6 b2-c2 angle 45\n"
+    expect send("bob", "look").contains("2  white   black   white")
 
-    expect send("bo", "remove 2") == "You removed #2 polarizer b2 angle 90\n"
-    expect send("bo", "remove 2") == "Sorry: There's no disk #2.\n"
-    expect send("bo", "move 1 after 1") == "Sorry: A disk can't go before or after itself.\n"
-    expect send("bo", "set 1 angle 30 thickness 2") == "Sorry: Only a crystal has a thickness.\n"
-    expect send("bo", "disks") == "#1 polarizer b2 angle 0\n#3 crystal 6 b2-c2 angle 45\n"
+    expect send("bob", "remove 2") == "You removed #2 polarizer b2 angle 90\n"
+    expect send("bob", "remove 2") == "Sorry: There's no disk #2.\n"
+    expect send("bob", "move 1 after 1") == "Sorry: A disk can't go before or after itself.\n"
+    expect send("bob", "set 1 angle 30 thickness 2") == "Sorry: Only a crystal has a thickness.\n"
+    expect send("bob", "disks") == "#1 polarizer b2 angle 0\n#3 crystal 6 b2-c2 angle 45\n"
   })
 }
 
 test "a trace of a later cycle is the same, and a film needs no waiting" {
-  with_server(() => {
+  with_server(:empty, () => {
     _ = send("ann", "add polarizer b2 gear +1")
     _ = send("ann", "add polarizer b2 angle 90")
     expect send("ann", "trace b2 at 290")
@@ -91,7 +82,7 @@ test "a trace of a later cycle is the same, and a film needs no waiting" {
 }
 
 test "a beat that's refused is answered with the range of beats" {
-  with_server(() => {
+  with_server(:empty, () => {
     expect send("ann", "trace c2 at 72057594037927936").starts_with("c2 at beat 72057594037927936,")
     for beat in ["72057594037927937", "-1", "soon"] {
       expect send("ann", "trace c2 at {beat}")
@@ -101,19 +92,19 @@ test "a beat that's refused is answered with the range of beats" {
 }
 
 test "the others hear of each change once, by its author's name" {
-  with_server(() => {
+  with_server(:empty, () => {
     expect send("ann", "name Ann") == "You are ann.\n"
-    expect send("bo", "name \u{1b}[2J").starts_with("Sorry: A name is")
+    expect send("bob", "name \u{1b}[2J").starts_with("Sorry: A name is")
     _ = send("ann", "add polarizer b2\nremove 99")
-    expect receive("bo") == "* ann added #1 polarizer b2 angle 0\n"
-    _ = send("bo", "name bo\nremove 1")
-    expect receive("ann") == "* bo removed #1 polarizer b2 angle 0\n"
-    expect receive("bo") == ""
+    expect receive("bob") == "* ann added #1 polarizer b2 angle 0\n"
+    _ = send("bob", "name bob\nremove 1")
+    expect receive("ann") == "* bob removed #1 polarizer b2 angle 0\n"
+    expect receive("bob") == ""
   })
 }
 
 test "a flood of changes is refused, and the next can be made a moment later" {
-  with_server(() => {
+  with_server(:empty, () => {
     _ = send("ann", "add polarizer b2")
     replies = send("ann", "set 1 angle 15\n".repeat(600).trim_end())
     expect replies.count("You set") >= 499 and replies.contains("too many changes")
@@ -123,7 +114,7 @@ test "a flood of changes is refused, and the next can be made a moment later" {
 }
 
 test "a second connection doesn't give an address more changes" {
-  with_server(() => {
+  with_server(:empty, () => {
     _ = send("ann", "add polarizer b2")
     flood = "set 1 angle 15\n".repeat(300).trim_end()
     expect send("ann", flood).count("You set") == 300
@@ -132,7 +123,7 @@ test "a second connection doesn't give an address more changes" {
 }
 
 test "a watcher is shown each beat until they send a line" {
-  with_server(() => {
+  with_server(:empty, () => {
     _ = send("ann", "add polarizer b2\nadd polarizer b2 gear +6")
     expect send("ann", "watch b2") == "Watching. Press Enter to stop.\nBeat 0: b2 is white\n"
     wait(2s)
@@ -145,7 +136,7 @@ test "a watcher is shown each beat until they send a line" {
 }
 
 test "a watcher sees the window repeat, and isn't dropped for saying nothing" {
-  with_server(() => {
+  with_server(:empty, () => {
     _ = send("ann", "add polarizer a1-f4\nadd crystal 7 b2 gear -1/3\nadd polarizer b2 gear +1/4")
     _ = send("ann", "watch")
     var stream = ""
@@ -164,7 +155,7 @@ test "a player may fall silent at any point, even in the middle of a line" {
   typed = "\r\nname ann\r"
   pause_at = each(0..=typed.size)
   pause = each(6m, 24h)
-  with_server(() => {
+  with_server(:empty, () => {
     _ = write_bytes("ann", typed[..pause_at], 1s)
     wait(pause)
     expect send("ann", typed[pause_at..]) == "You are ann.\n"
@@ -172,7 +163,7 @@ test "a player may fall silent at any point, even in the middle of a line" {
 }
 
 test "a painted frame is drawn over the last one, but not over the news" {
-  with_server(() => {
+  with_server(:empty, () => {
     _ = send("ann", "add polarizer b2\nadd crystal 12 b2 angle 45\nadd polarizer b2 angle 90")
     painted = send("ann", "color on")
     expect painted.contains("48;2;0;224;0m  green   \u{1b}[0m") and painted.count("\n") == 19
@@ -180,23 +171,23 @@ test "a painted frame is drawn over the last one, but not over the news" {
     wait(1s)
     expect receive("ann").starts_with("\u{1b}[19F\u{1b}[JBeat 1\n")
 
-    _ = send("bo", "name bo\nremove 3")
+    _ = send("bob", "name bob\nremove 3")
     wait(500ms)
-    expect receive("ann").starts_with("* bo removed #3 polarizer b2 angle 90\nBeat 2\n")
-    expect not send("bo", "look").contains("\u{1b}")
+    expect receive("ann").starts_with("* bob removed #3 polarizer b2 angle 90\nBeat 2\n")
+    expect not send("bob", "look").contains("\u{1b}")
   })
 }
 
 test "a watcher who stops reading doesn't hold up the window" {
-  with_server(() => {
+  with_server(:empty, () => {
     _ = send("ann", "watch")
     wait(280s)
-    expect send("bo", "look").starts_with("Beat 280\n")
+    expect send("bob", "look").starts_with("Beat 280\n")
   })
 }
 
 test "a web page can't make a visitor's browser change the window" {
-  with_server(() => {
+  with_server(:empty, () => {
     for path in ["/", "/".repeat(5000)] {
       request = "POST {path} HTTP/1.1\r\nHost: x\r\n\r\nadd polarizer b2\n"
       expect write_bytes("browser-{path.size}", request, 10s).is_closed()
@@ -207,7 +198,7 @@ test "a web page can't make a visitor's browser change the window" {
 }
 
 test "when players race for a pane's last place, only one gets it" {
-  with_server(() => {
+  with_server(:empty, () => {
     for _ in 0..7 { _ = send("ann", "add polarizer b2") }
     replies = simulate(only: [], () => {
       tasks.map_index(3, i => send("player-{i}", "add polarizer a2-b3"))
@@ -219,37 +210,14 @@ test "when players race for a pane's last place, only one gets it" {
 }
 
 test "whatever fails, a disk that was confirmed is kept" {
-  with_server(() => {
+  with_server(:empty, () => {
     reply = simulate(() => send("ann", "add polarizer b2"))
     power_loss()
     start([])
-    copies = send("bo", "disks").count("polarizer b2")
+    copies = send("bob", "disks").count("polarizer b2")
     expect copies <= 1
     if reply.contains("You added") { expect copies == 1 }
   })
-}
-
-const three_disks = "add polarizer a1\nadd crystal 2 b1\nadd polarizer c1"
-
-// Whether this reply is true of a change that was kept, or of one that wasn't. A player who was cut
-// off, or told that it may not have been saved, has been promised neither, so long as the
-// advice allows for a restart finding otherwise than `disks` does.
-fn is_truthful(reply: Str, is_kept: Bool) -> Bool {
-  answers = reply.lines().filter(line => not line.starts_with("* "))
-  doubts = answers.filter(line => line.contains("may not have"))
-  if doubts.any(line => "{line}\n" != maybe_saved and not line.ends_with("Try `install` again.")) {
-    return false
-  }
-
-  if answers.any(line => line.starts_with("You ") or line.contains("are saved")) { return is_kept }
-  is_refused = answers.any(line => line.starts_with("Sorry:") and not line.contains("may not have"))
-  not (is_refused and is_kept)
-}
-
-fn disks_after_power_loss() -> List<Text> {
-  power_loss()
-  start([])
-  send("inspector", "disks").lines().map(line => "{line}")
 }
 
 test "whatever fails, a change is kept whole if it's confirmed, and not at all if it's refused" {
@@ -265,7 +233,7 @@ test "whatever fails, a change is kept whole if it's confirmed, and not at all i
     ("remove 2", [one, three]),
   ]
   (command, changed) = each(changes)
-  with_server(() => {
+  with_server(:empty, () => {
     _ = send("ann", three_disks)
     reply = simulate(() => send("ann", command))
     kept = disks_after_power_loss()
@@ -283,7 +251,7 @@ test "whatever fails, several players' changes at once are each kept if they're 
     "add polarizer d1",
     "add polarizer e1",
   ]
-  with_server(() => {
+  with_server(:empty, () => {
     _ = send("ann", three_disks)
     for at in 0..commands.size { _ = receive("player-{at}") }
     replies =
@@ -312,10 +280,10 @@ test "whatever fails, several players' changes at once are each kept if they're 
 
 // A sync that fails can leave bytes which look saved, and which later changes then rest on.
 test "after any failure, the next change is kept along with the window that it was made to" {
-  with_server(() => {
+  with_server(:empty, () => {
     _ = send("ann", three_disks)
     _ = simulate(() => send("ann", "remove 2"))
-    expect send("bo", "move 3 before 1").contains("You moved")
+    expect send("bob", "move 3 before 1").contains("You moved")
     shown = send("cy", "disks")
     expect disks_after_power_loss().join("\n") == shown.trim_end()
   })
@@ -324,13 +292,13 @@ test "after any failure, the next change is kept along with the window that it w
 test "a removed disk's number isn't used again, however the server restarts" {
   is_power_cut = each(true, false)
   removals = each("remove 3", "remove 1\nremove 2\nremove 3")
-  with_server(() => {
+  with_server(:empty, () => {
     _ = send("ann", "add polarizer a1\nadd polarizer b1\nadd polarizer c1\n{removals}")
     expect send("ann", "add polarizer d1 after 3") == "Sorry: There's no disk #3.\n"
     if is_power_cut { power_loss() } else { send_sigterm() }
     start([])
-    expect send("bo", "add polarizer d1") == "You added #4 polarizer d1 angle 0\n"
-    expect send("bo", "remove 3") == "Sorry: There's no disk #3.\n"
+    expect send("bob", "add polarizer d1") == "You added #4 polarizer d1 angle 0\n"
+    expect send("bob", "remove 3") == "Sorry: There's no disk #3.\n"
   })
 }
 
@@ -340,9 +308,9 @@ const first_layout = embed "../test/first_layout/"
 test "a window that was saved in the first layout still loads" {
   paths = first_layout.map(file => "data/{file.0}")
   files = List.filled_by(paths.size, at => (paths[at][..], first_layout[at].1[..]))
-  is_empty = each(true, false)
-  scenarios.run(main, autostart: false, files: files, () => {
-    start(flags(is_empty))
+  beginning = each(Beginning.all)
+  before_any_server(files, () => {
+    start_server(beginning)
     expect send("ann", "disks") == """
       #4 crystal 12 a3-f4 angle 345 gear -6/4
       #1 polarizer c2 angle 0
@@ -356,7 +324,7 @@ test "a window that was saved in the first layout still loads" {
 }
 
 test "a change that can't be saved isn't shown" {
-  with_server(() => {
+  with_server(:empty, () => {
     set_disk_fault(:full)
     expect send("ann", "add polarizer b2").contains("Sorry: That couldn't be saved.")
     expect not send("ann", "disks").contains("b2")
@@ -366,11 +334,9 @@ test "a change that can't be saved isn't shown" {
   })
 }
 
-const maybe_saved =
-  "Sorry: That may not have been saved. Check with `disks`, and again if the server restarts.\n"
-
 test "after a save that may have been made, the advice doesn't promise that `disks` settles it" {
-  with_ann_and_bob(() => {
+  with_server(:first_disks, () => {
+    name_ann_and_bob()
     set_disk_fault(:error)
     expect send("ann", "remove 1") == maybe_saved
     expect receive("bob") == ""
@@ -378,7 +344,7 @@ test "after a save that may have been made, the advice doesn't promise that `dis
 }
 
 test "a pasted change is confirmed without waiting for the ones after it" {
-  with_server(() => {
+  with_server(:empty, () => {
     _ = receive("ann")
     set_disk_fault(:slow(2s))
     _ = send("ann", three_disks)
@@ -388,7 +354,7 @@ test "a pasted change is confirmed without waiting for the ones after it" {
 }
 
 test "a shutdown doesn't wait for an idle player" {
-  with_server(() => {
+  with_server(:empty, () => {
     _ = send("ann", "disks")
     since = checkpoint()
     send_sigterm()
@@ -399,7 +365,7 @@ test "a shutdown doesn't wait for an idle player" {
 }
 
 test "a line that's never finished doesn't keep a shutdown past its deadline" {
-  with_server(() => {
+  with_server(:empty, () => {
     _ = write_bytes("ann", "dis", 1s)
     since = checkpoint()
     send_sigterm()
@@ -412,7 +378,7 @@ test "a line that's never finished doesn't keep a shutdown past its deadline" {
 test "however far a shutdown lets their changes get, players are answered, and told the truth" {
   sync_time = each(100ms, 1s, 2s, 3s, 20s)
   panes = ["a1", "b1", "c1"]
-  with_server(() => {
+  with_server(:empty, () => {
     for pane in panes { _ = receive(pane) }
     set_disk_fault(:slow(sync_time))
     replies = tasks.map(panes, pane => send(pane, "add polarizer {pane}"))
@@ -432,19 +398,20 @@ test "however far a shutdown lets their changes get, players are answered, and t
 // ## The order of the news
 
 test "a player hears of an earlier change before their own is confirmed" {
-  with_server(() => {
+  with_server(:empty, () => {
     _ = send("ann", "name ann\nadd polarizer a1")
-    _ = receive("bo")
+    _ = receive("bob")
     set_disk_fault(:slow(2s))
     _ = send("ann", "set 1 angle 15")
-    _ = send("bo", "set 1 angle 30")
+    _ = send("bob", "set 1 angle 30")
     wait(10s)
-    expect receive("bo") == "* ann set #1 polarizer a1 angle 15\nYou set #1 polarizer a1 angle 30\n"
+    expect receive("bob")
+      == "* ann set #1 polarizer a1 angle 15\nYou set #1 polarizer a1 angle 30\n"
   })
 }
 
 test "disks that are added at once are announced in the order of their numbers" {
-  with_server(() => {
+  with_server(:empty, () => {
     _ = receive("onlooker")
     _ = simulate(only: [], () => {
       tasks.map_index(4, at => send("player-{at}", "name ann\nadd polarizer a1"))
@@ -487,7 +454,7 @@ test "however changes race, all hear one story, and it ends as the window is" (
   changes: [[Change; 2]; 4],
   sync_ms: u8,
 ) {
-  with_server(() => {
+  with_server(:empty, () => {
     _ = send("builder", "add polarizer a1")
     for at in 0..changes.size { _ = send("player-{at}", "name ann") }
     set_disk_fault(:slow(Duration.from_ms(sync_ms)), optional: true)
@@ -505,24 +472,22 @@ test "however changes race, all hear one story, and it ends as the window is" (
 
 // ## Challenges
 
-const first_answer = "add polarizer c2\nadd polarizer c2 gear +1\nadd polarizer c2 angle 90"
-
 test "everyone hears when a challenge is met, and it stays met after a power failure" {
-  with_server(() => {
-    expect send("bo", "challenge").starts_with("Challenge 1: make c2 show black > gray\n")
-    expect send("bo", "hint").ends_with(
+  with_server(:empty, () => {
+    expect send("bob", "challenge").starts_with("Challenge 1: make c2 show black > gray\n")
+    expect send("bob", "hint").ends_with(
       "  polarizer c2 angle 0 gear ?\n  polarizer c2 angle 90\n"
         + "To build it in private, try `draft c2 empty`.\n"
     )
     _ = send("ann", first_answer)
     expect send("ann", "film c2").ends_with("Left alone, c2 will meet the challenge.\n")
     wait(1s)
-    expect send("bo", "challenge").contains("show [black] > gray\n")
+    expect send("bob", "challenge").contains("show [black] > gray\n")
 
     expect send("cy", "watch c2").ends_with("c2 is black ([black] > gray)\n")
 
     wait(1m)
-    expect receive("bo") == """
+    expect receive("bob") == """
       * Challenge 1 is met! c2 showed black > gray
       * Challenge 2: make d2 show black > blue
 
@@ -535,7 +500,7 @@ test "everyone hears when a challenge is met, and it stays met after a power fai
 }
 
 test "colors that are set by hand, or shown in another pane, don't meet a challenge" {
-  with_server(() => {
+  with_server(:empty, () => {
     _ = send("ann", "{first_answer}\nset 2 gear 0 angle 0")
     _ = send("ann", first_answer.replace("c2", "b2"))
     wait(2s)
@@ -548,18 +513,18 @@ test "colors that are set by hand, or shown in another pane, don't meet a challe
 }
 
 test "the hint and the forecast move on with the challenge" {
-  with_server(() => {
+  with_server(:empty, () => {
     _ = send("ann", first_answer)
     wait(5s)
-    expect send("bo", "hint").contains("  crystal 6 d2 angle 0 gear ?\n")
-    expect send("bo", "hint").ends_with("try `draft d2 empty`.\n")
-    expect send("bo", "film d2").ends_with("Left alone, d2 won't meet the challenge.\n")
-    for pane in ["c2", "d3"] { expect not send("bo", "film {pane}").contains("Left alone") }
+    expect send("bob", "hint").contains("  crystal 6 d2 angle 0 gear ?\n")
+    expect send("bob", "hint").ends_with("try `draft d2 empty`.\n")
+    expect send("bob", "film d2").ends_with("Left alone, d2 won't meet the challenge.\n")
+    for pane in ["c2", "d3"] { expect not send("bob", "film {pane}").contains("Left alone") }
   })
 }
 
 test "a challenge that's met while the disk is full is announced once it's saved" {
-  with_server(() => {
+  with_server(:empty, () => {
     _ = send("ann", first_answer)
     set_disk_fault(:full)
     wait(20s)
@@ -572,16 +537,16 @@ test "a challenge that's met while the disk is full is announced once it's saved
 }
 
 test "whatever fails, a challenge that's met counts just once" {
-  with_server(() => {
+  with_server(:empty, () => {
     _ = send("ann", first_answer)
     simulate(() => wait(3s))
     wait(30s)
-    expect send("bo", "challenge").contains("Challenge 2:")
+    expect send("bob", "challenge").contains("Challenge 2:")
   })
 }
 
 test "whatever fails, a challenge that was announced as met stays met" {
-  with_server(() => {
+  with_server(:empty, () => {
     _ = send("ann", first_answer)
     news = simulate(() => {
       write_bytes_until("ann", "", 3s, reply => reply.bytes().contains("is met!")).bytes()
@@ -590,7 +555,7 @@ test "whatever fails, a challenge that was announced as met stays met" {
     // The window can't meet it again before the first beat.
     power_loss()
     start([])
-    posted = send("bo", "challenge")
+    posted = send("bob", "challenge")
     expect posted.starts_with("Challenge 1:") or posted.starts_with("Challenge 2:")
     if news.contains("is met!") { expect posted.starts_with("Challenge 2:") }
   })
@@ -599,7 +564,7 @@ test "whatever fails, a challenge that was announced as met stays met" {
 // ## A new window
 
 test "a newcomer who follows the help meets the first challenge" {
-  scenarios.run(main, settings: ["--listen", "127.0.0.1:8090"], () => {
+  with_server(:first_disks, () => {
     greeting = receive("ann")
     expect greeting.starts_with("The Turning Filter Window\n")
     expect greeting.contains("1  orange  purple  blue    green   yellow  pink\n")
@@ -618,36 +583,32 @@ test "a newcomer who follows the help meets the first challenge" {
 }
 
 test "the first disks don't come back once players have removed them" {
-  scenarios.run(main, settings: ["--listen", "127.0.0.1:8090"], () => {
+  with_server(:first_disks, () => {
     for layer in welcome.first_window.layers { _ = send("ann", "remove {layer.id}") }
     send_sigterm()
     start([])
-    expect send("bo", "disks") == "The window has no disks.\n"
+    expect send("bob", "disks") == "The window has no disks.\n"
   })
 }
 
-fn flags(is_empty: Bool) -> List<Text> {
-  if is_empty { ["--listen", "127.0.0.1:8090", "--empty"] } else { ["--listen", "127.0.0.1:8090"] }
-}
-
 test "a window that began empty stays so when it's started without --empty" {
-  with_server(() => {
+  with_server(:empty, () => {
     kill()
-    start(flags(is_empty: false))
+    start_server(:first_disks)
     expect send("ann", "disks") == "The window has no disks.\n"
     expect send("ann", "add polarizer a1") == "You added #1 polarizer a1 angle 0\n"
   })
 }
 
 test "a window that began with the first disks keeps them when it's started with --empty" {
-  scenarios.run(main, settings: ["--listen", "127.0.0.1:8090"], () => {
-    start(flags(is_empty: true))
+  with_server(:first_disks, () => {
+    start_server(:empty)
     expect listed_numbers("ann") == "1 2 3 4 5 6 7 8 9 10 11 12 13 14 15 16"
   })
 }
 
 test "no restart changes the disks or the next number, whatever its flags" {
-  begins_empty = each(true, false)
+  beginning = each(Beginning.all)
   lines = each(
     "look",
     "remove 99",
@@ -656,42 +617,42 @@ test "no restart changes the disks or the next number, whatever its flags" {
     "add polarizer a1{List.filled_by(17, at => "\nremove {at + 1}").join("")}",
   )
   stop = each("shutdown", "kill", "power cut")
-  restarts = each([true, false], [false, true])
-  scenarios.run(main, autostart: false, () => {
-    start(flags(begins_empty))
+  restarts = each([Beginning.empty, :first_disks], [Beginning.first_disks, :empty])
+  before_any_server([], () => {
+    start_server(beginning)
     added = send("ann", lines).count("You added")
     disks = send("ann", "disks")
-    for at, is_empty in restarts {
+    for at, later in restarts {
       if stop == "kill" { kill() } else if stop == "power cut" { power_loss() }
-      start(flags(is_empty))
+      start_server(later)
       expect send("inspector-{at}", "disks") == disks
     }
 
-    next_id = added + if begins_empty { 1 } else { 17 }
-    expect send("bo", "add polarizer a2") == "You added #{next_id} polarizer a2 angle 0\n"
+    next_id = added + if beginning is :empty { 1 } else { 17 }
+    expect send("bob", "add polarizer a2") == "You added #{next_id} polarizer a2 angle 0\n"
   })
 }
 
 test "whatever fails as a window begins, the disks that a player is first shown are kept" {
   set_time_limit(120s)
-  begins_empty = each(true, false)
-  scenarios.run(main, autostart: false, () => {
+  beginning = each(Beginning.all)
+  before_any_server([], () => {
     simulate(() => {
-      start(flags(begins_empty))
+      start_server(beginning)
       wait(1m)  // A simulation delays the disk, and `start` returns before the server listens.
     })
 
     disks = send("ann", "disks")
-    expect disks.count("#") == if begins_empty { 0 } else { 16 }
+    expect disks.count("#") == if beginning is :empty { 0 } else { 16 }
 
     power_loss()
-    start(flags(not begins_empty))
-    expect send("bo", "disks") == disks
+    start_server(if beginning is :empty { :first_disks } else { :empty })
+    expect send("bob", "disks") == disks
   })
 }
 
 test "players who build each recipe meet one challenge after another" {
-  with_server(() => {
+  with_server(:empty, () => {
     var next_id = 1
     for number in 1..=6 {
       recipe = challenges.numbered(number).recipe
@@ -707,16 +668,9 @@ test "players who build each recipe meet one challenge after another" {
 
 // ## Drafts
 
-// A new server with the usual first disks, and two players who have given their names.
-fn with_ann_and_bob(scenario: fn()) {
-  scenarios.run(main, settings: ["--listen", "127.0.0.1:8090"], () => {
-    for name in ["ann", "bob"] { _ = send(name, "name {name}") }
-    scenario()
-  })
-}
-
 test "a draft that would meet the challenge is seen by its player alone" {
-  with_ann_and_bob(() => {
+  with_server(:first_disks, () => {
+    name_ann_and_bob()
     expect send("ann", "draft c2") == "Drafting c2.\n"
     expect send("ann", "disks") == "Draft: #1 polarizer c2 angle 0\n#2 polarizer c2 angle 90\n"
     expect send("ann", "add polarizer c2 gear +1 before 2")
@@ -740,7 +694,8 @@ test "a draft that would meet the challenge is seen by its player alone" {
 }
 
 test "a draft keeps to its pane, and discarding it leaves no trace" {
-  with_ann_and_bob(() => {
+  with_server(:first_disks, () => {
+    name_ann_and_bob()
     first_disks = send("ann", "disks")
     for line in ["install", "install anyway", "discard", "draft", "draft g1", "draft a1-b2"] {
       expect send("ann", line).starts_with("Sorry: ")
@@ -770,7 +725,8 @@ test "a draft keeps to its pane, and discarding it leaves no trace" {
 }
 
 test "a drafter hears the news, which doesn't alter the draft that they watch" {
-  with_ann_and_bob(() => {
+  with_server(:first_disks, () => {
+    name_ann_and_bob()
     _ = send("ann", "draft c2")
     expect send("ann", "watch c2")
       == "Draft: Watching. Press Enter to stop.\nDraft: Beat 0: c2 is black\n"
@@ -782,7 +738,8 @@ test "a drafter hears the news, which doesn't alter the draft that they watch" {
 }
 
 test "an empty draft needs no disk space, and is lost with its connection" {
-  with_ann_and_bob(() => {
+  with_server(:first_disks, () => {
+    name_ann_and_bob()
     set_disk_fault(:full)
     expect send("ann", "draft c2 empty\nadd crystal 2 c2\ndisks") == """
       Drafting c2.
@@ -798,7 +755,8 @@ test "an empty draft needs no disk space, and is lost with its connection" {
 }
 
 test "a draft with no disks names its pane" {
-  with_ann_and_bob(() => {
+  with_server(:first_disks, () => {
+    name_ann_and_bob()
     _ = send("ann", "draft e3 empty")
     expect send("ann", "disks") == "Draft: e3 has no disks.\n"
     _ = send("bob", "draft c2\nremove 1\nremove 2")
@@ -810,16 +768,9 @@ test "a draft with no disks names its pane" {
 
 const first_draft = "draft c2\nadd polarizer c2 gear +1 before 2"
 
-fn has_changed(pane: Str) -> Text {
-  "Sorry: {pane} has changed since you began. `install anyway` replaces it.\n"
-}
-
-fn traced_numbers(player: Str, pane: Str) -> Text {
-  send(player, "trace {pane}").lines()[3..].map(line => line.cut(' ').0).join(" ")
-}
-
 test "an install is announced once, meets the challenge, and its holes survive a restart" {
-  with_ann_and_bob(() => {
+  with_server(:first_disks, () => {
+    name_ann_and_bob()
     _ = send("ann", first_draft)
     expect send("ann", "install") == "You installed c2: #17 #18 #19\n"
     expect receive("bob") == "* ann installed c2: #17 #18 #19\n"
@@ -843,7 +794,8 @@ test "an install is announced once, meets the challenge, and its holes survive a
 }
 
 test "installs cut disks away, and a hole is only filled by `set ID panes`" {
-  with_ann_and_bob(() => {
+  with_server(:first_disks, () => {
+    name_ann_and_bob()
     _ = send("ann", "{first_draft}\ninstall")
     wait(12s)
     _ = send("ann", "draft d2 empty")
@@ -867,7 +819,8 @@ test "installs cut disks away, and a hole is only filled by `set ID panes`" {
 }
 
 test "the later of two drafts of a pane is kept, and is only installed anyway" {
-  with_ann_and_bob(() => {
+  with_server(:first_disks, () => {
+    name_ann_and_bob()
     _ = send("ann", "draft b3\nadd crystal 4 b3")
     _ = send("bob", "draft b3\nadd crystal 9 b3")
     expect send("ann", "install") == "You installed b3: #17 #18\n"
@@ -880,7 +833,8 @@ test "the later of two drafts of a pane is kept, and is only installed anyway" {
 }
 
 test "when two installs of a pane race, exactly one succeeds" {
-  with_ann_and_bob(() => {
+  with_server(:first_disks, () => {
+    name_ann_and_bob()
     _ = send("ann", "draft b3\nadd crystal 4 b3")
     _ = send("bob", "draft b3\nadd crystal 9 b3")
     replies = simulate(only: [], () => tasks.map(["ann", "bob"], name => send(name, "install")))
@@ -892,7 +846,8 @@ test "when two installs of a pane race, exactly one succeeds" {
 }
 
 test "an install never replaces a disk that's added at the same moment" {
-  with_ann_and_bob(() => {
+  with_server(:first_disks, () => {
+    name_ann_and_bob()
     _ = send("ann", "draft b3 empty")
     _ = simulate(only: [], () => {
       tasks.all(() => send("ann", "install"), () => send("bob", "add crystal 9 b3"))
@@ -903,7 +858,8 @@ test "an install never replaces a disk that's added at the same moment" {
 }
 
 test "a disk's holes and panes don't count as a change to the stack" {
-  with_ann_and_bob(() => {
+  with_server(:first_disks, () => {
+    name_ann_and_bob()
     _ = send("ann", "draft c2")
     _ = send("bob", "draft d2 empty\ninstall\nset 1 panes a1-c4")
     expect send("ann", "install").ends_with("\nYou installed c2: #17 #18\n")
@@ -925,7 +881,8 @@ test "only kinds, thicknesses, angles, gears and order stop an install" {
   ]
   (pane, lines, is_refused) = each(changes)
   holding = each("", "empty")
-  with_ann_and_bob(() => {
+  with_server(:first_disks, () => {
+    name_ann_and_bob()
     _ = send("ann", "draft {pane} {holding}")
     expect not send("bob", lines).contains("Sorry:")
     _ = receive("ann")
@@ -935,7 +892,9 @@ test "only kinds, thicknesses, angles, gears and order stop an install" {
 }
 
 test "an install counts as one change, and one that's over the limit keeps its draft" {
-  with_ann_and_bob(() => {
+  with_server(:first_disks, () => {
+    name_ann_and_bob()
+
     // These refusals use up all but one change, and take no time in which to earn more.
     replies = send("ann", "{"remove 99\n".repeat(499)}{"draft a4\ninstall\n".repeat(2)}disks")
     expect replies.count("You installed") == 1
@@ -944,7 +903,8 @@ test "an install counts as one change, and one that's over the limit keeps its d
 }
 
 test "an install that can't be saved keeps its draft" {
-  with_ann_and_bob(() => {
+  with_server(:first_disks, () => {
+    name_ann_and_bob()
     set_disk_fault(:full)
     expect send("ann", "{first_draft}\ninstall").contains("Sorry: That couldn't be saved.")
     set_disk_fault(:ok)
@@ -960,7 +920,7 @@ test "whatever fails, an install is kept whole or not at all" {
     "#3 polarizer b1 angle 0",
     "#4 crystal 5 b1 angle 0",
   ]
-  with_server(() => {
+  with_server(:empty, () => {
     _ = send("ann", "add polarizer a1-b1\nadd crystal 2 b1\ndraft b1\nset 2 thickness 5")
     reply = simulate(() => send("ann", "install\ndiscard"))
     if reply.starts_with("Sorry:") { expect not reply.contains("no draft") }
@@ -974,7 +934,8 @@ test "whatever fails, an install is kept whole or not at all" {
 
 test "installs in other panes don't put off a challenge, though they cut its disks" {
   is_bob_busy = each(true, false)
-  with_ann_and_bob(() => {
+  with_server(:first_disks, () => {
+    name_ann_and_bob()
     _ = send("ann", "add polarizer c2 gear +1 before 2")
     for (pane, posted) in [("a1", "1: make c2 show [black] > gray"), ("d2", "2: make d2")] {
       if is_bob_busy {
@@ -988,7 +949,8 @@ test "installs in other panes don't put off a challenge, though they cut its dis
 }
 
 test "installing different disks in the challenge's pane starts it over" {
-  with_ann_and_bob(() => {
+  with_server(:first_disks, () => {
+    name_ann_and_bob()
     _ = send("ann", "draft c2\nadd polarizer c2 angle 45 before 2")
     wait(2s)
     expect send("ann", "challenge").contains("[black] > gray")
@@ -1003,13 +965,9 @@ test "installing different disks in the challenge's pane starts it over" {
 
 const nothing_to_restore = "Sorry: You have nothing to restore.\n"
 
-fn listed_numbers(player: Str) -> Text {
-  listed = send(player, "disks").lines().filter_map(line => line.strip_prefix("#"))
-  listed.map(line => line.cut(' ').0).join(" ")
-}
-
 test "a disk is restored once, and that's announced and survives a restart" {
-  with_ann_and_bob(() => {
+  with_server(:first_disks, () => {
+    name_ann_and_bob()
     _ = send("ann", "remove 1")
     expect send("bob", "film c2").contains("c2 is always white\n")
     expect send("ann", "restore") == "You restored #17 polarizer a1-f4 angle 0\n"
@@ -1026,7 +984,8 @@ test "a disk is restored once, and that's announced and survives a restart" {
 }
 
 test "a restored disk has its old place and gear, and is still in step" {
-  with_ann_and_bob(() => {
+  with_server(:first_disks, () => {
+    name_ann_and_bob()
     film = send("ann", "film a1")
     _ = send("ann", "remove 9")
     wait(5s)
@@ -1037,7 +996,8 @@ test "a restored disk has its old place and gear, and is still in step" {
 }
 
 test "a restored disk has its holes, and one that an install took away isn't remembered" {
-  with_ann_and_bob(() => {
+  with_server(:first_disks, () => {
+    name_ann_and_bob()
     _ = send("ann", "draft f1 empty\ninstall")
     expect send("ann", "restore") == nothing_to_restore
     _ = send("ann", "remove 1")
@@ -1047,7 +1007,8 @@ test "a restored disk has its holes, and one that an install took away isn't rem
 }
 
 test "a restored disk follows the nearest earlier one that's left, wherever that is now" {
-  with_ann_and_bob(() => {
+  with_server(:first_disks, () => {
+    name_ann_and_bob()
     _ = send("ann", "remove 5")
     _ = send("bob", "remove 4\nmove 3 after 10")
     expect send("ann", "restore").ends_with("\nYou restored #17 crystal 6 c1 angle 45\n")
@@ -1057,7 +1018,8 @@ test "a restored disk follows the nearest earlier one that's left, wherever that
 }
 
 test "only the last confirmed removal is remembered" {
-  with_ann_and_bob(() => {
+  with_server(:first_disks, () => {
+    name_ann_and_bob()
     _ = send("ann", "remove 3\nremove 4\nremove 99\nadd crystal 2 a3 after 2")
     expect send("ann", "restore") == "You restored #18 crystal 5 b1 angle 45\n"
     expect listed_numbers("ann").starts_with("1 2 18 17 5 ")
@@ -1066,7 +1028,8 @@ test "only the last confirmed removal is remembered" {
 }
 
 test "a removal is remembered by its connection, and not by a name" {
-  with_ann_and_bob(() => {
+  with_server(:first_disks, () => {
+    name_ann_and_bob()
     _ = send("ann", "remove 3")
     expect send("bob", "restore").ends_with(nothing_to_restore)
     expect send("bob", "name ann\nrestore") == "You are ann.\n{nothing_to_restore}"
@@ -1078,7 +1041,8 @@ test "a removal is remembered by its connection, and not by a name" {
 test "a draft restores only its own disks, and the window's removal waits for a discard" {
   (ending, restored) =
     each(("discard", "You restored #17 crystal 4 a1 angle 45\n"), ("install", nothing_to_restore))
-  with_ann_and_bob(() => {
+  with_server(:first_disks, () => {
+    name_ann_and_bob()
     _ = send("ann", "remove 3\ndraft c2")
     _ = receive("bob")
     refusal = "Sorry: You have nothing to restore in this draft. `install` or `discard` it first.\n"
@@ -1097,7 +1061,8 @@ test "a draft restores only its own disks, and the window's removal waits for a 
 }
 
 test "a restore that's refused or can't be saved can be tried again" {
-  with_ann_and_bob(() => {
+  with_server(:first_disks, () => {
+    name_ann_and_bob()
     _ = send("ann", "remove 3{"\nadd polarizer a1".repeat(6)}")
     expect send("ann", "restore") == "Sorry: a1 already has 8 layers. Remove one first.\n"
     _ = send("bob", "remove 22")
@@ -1110,7 +1075,9 @@ test "a restore that's refused or can't be saved can be tried again" {
 }
 
 test "a restore counts as one change, and one that's over the limit can be tried again" {
-  with_ann_and_bob(() => {
+  with_server(:first_disks, () => {
+    name_ann_and_bob()
+
     // These refusals use up all but three changes, and take no time in which to earn more.
     replies =
       send("ann", "{"remove 99\n".repeat(497)}restore\nremove 3\nrestore\nremove 4\nrestore")
@@ -1122,7 +1089,7 @@ test "a restore counts as one change, and one that's over the limit can be tried
 }
 
 test "a restored disk can meet the challenge" {
-  with_server(() => {
+  with_server(:empty, () => {
     _ = send("ann", "{first_answer}\nremove 2")
     wait(20s)
     expect send("ann", "restore") == "You restored #4 polarizer c2 angle 0 gear +1\n"
@@ -1132,7 +1099,7 @@ test "a restored disk can meet the challenge" {
 }
 
 test "when players race to remove a disk, only the one who did can restore it" {
-  with_server(() => {
+  with_server(:empty, () => {
     _ = send("ann", three_disks)
     replies = simulate(only: [], () => {
       tasks.map_index(3, at => send("player-{at}", "remove 2\nrestore"))
@@ -1146,11 +1113,11 @@ test "when players race to remove a disk, only the one who did can restore it" {
 }
 
 test "a removal that waits its turn remembers the disk and its place as they are by then" {
-  with_server(() => {
+  with_server(:empty, () => {
     _ = send("ann", three_disks)
-    for name in ["bo", "cy"] { _ = receive(name) }
+    for name in ["bob", "cy"] { _ = receive(name) }
     set_disk_fault(:slow(3s))
-    _ = send("bo", "set 2 angle 45")
+    _ = send("bob", "set 2 angle 45")
     _ = send("cy", "move 2 after 3")
     _ = send("ann", "remove 2")
     wait(20s)
@@ -1162,7 +1129,7 @@ test "a removal that waits its turn remembers the disk and its place as they are
 
 test "whatever fails, a restore is kept whole if it's confirmed, and not at all if it's refused" {
   (one, three) = ("#1 polarizer a1 angle 0", "#3 polarizer c1 angle 0")
-  with_server(() => {
+  with_server(:empty, () => {
     _ = send("ann", "{three_disks}\nremove 2")
     reply = simulate(() => send("ann", "restore"))
     kept = disks_after_power_loss()
@@ -1173,7 +1140,7 @@ test "whatever fails, a restore is kept whole if it's confirmed, and not at all 
 
 test "a change that may not have been saved leaves the same disk to restore" {
   line = each("restore", "remove 3")
-  with_server(() => {
+  with_server(:empty, () => {
     _ = send("ann", "{three_disks}\nremove 2")
     set_disk_fault(:error)
     expect send("ann", line) == maybe_saved
@@ -1186,7 +1153,7 @@ test "a change that may not have been saved leaves the same disk to restore" {
 }
 
 test "whatever fails, trying a restore again doesn't make a second copy" {
-  with_server(() => {
+  with_server(:empty, () => {
     _ = send("ann", "{three_disks}\nremove 2")
     replies = simulate(() => send("ann", "restore\nrestore"))
     copies = disks_after_power_loss().count(disk => disk.contains("crystal"))
@@ -1195,7 +1162,8 @@ test "whatever fails, trying a restore again doesn't make a second copy" {
 }
 
 test "installing a draft in which a disk was removed forgets the window's earlier removal" {
-  with_ann_and_bob(() => {
+  with_server(:first_disks, () => {
+    name_ann_and_bob()
     _ = send("ann", "remove 3\ndraft c2\nremove 2")
     expect send("ann", "install") == "You installed c2: #17\n"
     _ = receive("bob")
@@ -1209,7 +1177,8 @@ test "installing a draft in which a disk was removed forgets the window's earlie
 }
 
 test "a removal that was restored within the installed draft still forgets the window's" {
-  with_ann_and_bob(() => {
+  with_server(:first_disks, () => {
+    name_ann_and_bob()
     _ = send("ann", "remove 3\ndraft c2\nremove 2")
     expect send("ann", "restore") == "Draft: You restored #3 polarizer c2 angle 90\n"
     expect send("ann", "install") == "You installed c2: #17 #18\n"
@@ -1218,7 +1187,8 @@ test "a removal that was restored within the installed draft still forgets the w
 }
 
 test "an install that's refused forgets no removal" {
-  with_ann_and_bob(() => {
+  with_server(:first_disks, () => {
+    name_ann_and_bob()
     _ = send("ann", "remove 3\ndraft c2\nremove 2")
     _ = send("bob", "set 2 angle 45")
     expect send("ann", "install").ends_with(has_changed("c2"))
@@ -1228,7 +1198,8 @@ test "an install that's refused forgets no removal" {
 }
 
 test "installing a draft in which no `remove` succeeded forgets no removal" {
-  with_ann_and_bob(() => {
+  with_server(:first_disks, () => {
+    name_ann_and_bob()
     _ = send("ann", "remove 3\ndraft c2 empty")
     expect send("ann", "remove 9") == "Sorry: There's no disk #9.\n"
     _ = send("ann", "add polarizer c2")
@@ -1260,7 +1231,8 @@ test "however a draft goes, a removal can be restored unless a later one reached
   failures: List<FailedInstall?> = [none, :refused, :unsaved, :maybe_saved]
   failure = each(failures)
   ending = each("install anyway", "discard")
-  with_ann_and_bob(() => {
+  with_server(:first_disks, () => {
+    name_ann_and_bob()
     has_removed = send("ann", "remove 3\ndraft c2\n{drafted}").contains("Draft: You removed")
     if failure is some(how) { fail_to_install(how) }
     is_installed = send("ann", ending).starts_with("You installed")
