@@ -67,6 +67,8 @@ pub fn disks_after_power_loss() -> List<Text> {
 
 // ## Replies
 
+const not_saved = "Sorry: That couldn't be saved. Try again later.\n"
+const maybe_installed = "Sorry: That may not have been saved. Try `install` again.\n"
 pub const maybe_saved =
   "Sorry: That may not have been saved. Check with `disks`, and again if the server restarts.\n"
 
@@ -74,17 +76,13 @@ pub fn has_changed(pane: Str) -> Text {
   "Sorry: {pane} has changed since you began. `install anyway` replaces it.\n"
 }
 
-// Whether this reply is true of a change that was kept, or of one that wasn't. A player who was cut
-// off, or told that it may not have been saved, has been promised neither, so long as the
-// advice allows for a restart finding otherwise than `disks` does.
-pub fn is_truthful(reply: Str, is_kept: Bool) -> Bool {
-  answers = reply.lines().filter(line => not line.starts_with("* "))
-  doubts = answers.filter(line => line.contains("may not have"))
-  if doubts.any(line => "{line}\n" != maybe_saved and not line.ends_with("Try `install` again.")) {
-    return false
-  }
-
-  if answers.any(line => line.starts_with("You ") or line.contains("are saved")) { return is_kept }
-  is_refused = answers.any(line => line.starts_with("Sorry:") and not line.contains("may not have"))
-  not (is_refused and is_kept)
+// Whether all that a player heard is true of their one change, which was kept or wasn't. A line
+// that isn't listed here is taken for untrue, since a goodbye or advice can promise too much too.
+pub fn is_truthful(heard: Str, is_kept: Bool) -> Bool {
+  promises_nothing: List<Text> = [maybe_saved, maybe_installed, "The hall is closing. Goodbye.\n"]
+  heard.lines().all(line => {
+    if line.starts_with("You ") { return is_kept }
+    if "{line}\n" == not_saved { return not is_kept }
+    line.starts_with("* ") or promises_nothing.has("{line}\n")
+  })
 }
