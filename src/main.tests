@@ -209,17 +209,6 @@ test "when players race for a pane's last place, only one gets it" {
   })
 }
 
-test "whatever fails, a disk that was confirmed is kept" {
-  with_server(:empty, () => {
-    reply = simulate(() => send("ann", "add polarizer b2"))
-    power_loss()
-    start([])
-    copies = send("bob", "disks").count("polarizer b2")
-    expect copies <= 1
-    if reply.contains("You added") { expect copies == 1 }
-  })
-}
-
 test "whatever fails, a change is kept whole if it's confirmed, and not at all if it's refused" {
   (one, two, three) =
     ("#1 polarizer a1 angle 0", "#2 crystal 2 b1 angle 0", "#3 polarizer c1 angle 0")

@@ -29,14 +29,6 @@ test "a trace shows how a crystal treats each color" {
   expect light_trace(window, c2, 1, :plain).contains("50% line 0     50% oval 15    50% line 30 ")
 }
 
-test "a disk with a long number is kept apart from its light" {
-  crystal = window_of(["crystal 12 c2 angle 345"]).layers[0].disk
-  var window = Window()
-  for _ in 1..100_000 { _ = window.remove(window.add(crystal).id) }
-  _ = window.add(crystal)
-  expect light_trace(window, c2, 0, :plain).lines()[3].starts_with("#100000 crystal 12 at 345 100%")
-}
-
 test "a trace's columns stay apart and in line, however long a disk's number is" {
   number = each(10, 10_000, 100_000, 1_000_000)
   disk = window_of([each("polarizer c2", "crystal 12 c2 angle 345")]).layers[0].disk
@@ -46,6 +38,8 @@ test "a trace's columns stay apart and in line, however long a disk's number is"
 
   shown = light_trace(window, c2, 0, :plain)
   lines = shown.lines()
+  expect lines[3].starts_with("#{number} {disk.material.label()} at {degrees(disk.start)} ")
+
   first_ray_at = lines[1].find_bytes(" red") else panic("there's no heading")
   for line in lines[2..] {
     expect line[first_ray_at - 1] == ' ' and line[first_ray_at + 3] == '%'

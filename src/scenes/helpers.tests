@@ -69,6 +69,7 @@ pub fn disks_after_power_loss() -> List<Text> {
 
 const not_saved = "Sorry: That couldn't be saved. Try again later.\n"
 const maybe_installed = "Sorry: That may not have been saved. Try `install` again.\n"
+
 pub const maybe_saved =
   "Sorry: That may not have been saved. Check with `disks`, and again if the server restarts.\n"
 
