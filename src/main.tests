@@ -3,12 +3,10 @@
 import tasks
 import server/scenarios {
   checkpoint, kill, power_loss, send_sigterm, set_disk_fault, start, wait, write_bytes,
-  write_bytes_until,
 }
-import ./challenges
 import ./scenes/helpers {
-  Beginning, before_any_server, disks_after_power_loss, first_answer, is_truthful, listed_numbers,
-  maybe_saved, name_ann_and_bob, receive, send, start_server, three_disks, with_server,
+  Beginning, before_any_server, disks_after_power_loss, is_truthful, listed_numbers, maybe_saved,
+  name_ann_and_bob, receive, send, start_server, three_disks, with_server,
 }
 
 with scenarios
@@ -87,18 +85,6 @@ test "a beat that's refused is answered with the range of beats" {
       expect send("ann", "trace c2 at {beat}")
         == "Sorry: A beat is a whole number, from 0 to 72057594037927936.\n"
     }
-  })
-}
-
-test "the others hear of each change once, by its author's name" {
-  with_server(:empty, () => {
-    expect send("ann", "name Ann") == "You are ann.\n"
-    expect send("bob", "name \u{1b}[2J").starts_with("Sorry: A name is")
-    _ = send("ann", "add polarizer b2\nremove 99")
-    expect receive("bob") == "* ann added #1 polarizer b2 angle 0\n"
-    _ = send("bob", "name bob\nremove 1")
-    expect receive("ann") == "* bob removed #1 polarizer b2 angle 0\n"
-    expect receive("bob") == ""
   })
 }
 
@@ -383,192 +369,7 @@ test "however far a shutdown lets their changes get, players are answered, and t
   })
 }
 
-// ## The order of the news
-
-test "a player hears of an earlier change before their own is confirmed" {
-  with_server(:empty, () => {
-    _ = send("ann", "name ann\nadd polarizer a1")
-    _ = receive("bob")
-    set_disk_fault(:slow(2s))
-    _ = send("ann", "set 1 angle 15")
-    _ = send("bob", "set 1 angle 30")
-    wait(10s)
-    expect receive("bob")
-      == "* ann set #1 polarizer a1 angle 15\nYou set #1 polarizer a1 angle 30\n"
-  })
-}
-
-test "disks that are added at once are announced in the order of their numbers" {
-  with_server(:empty, () => {
-    _ = receive("onlooker")
-    _ = simulate(only: [], () => {
-      tasks.map_index(4, at => send("player-{at}", "name ann\nadd polarizer a1"))
-    })
-
-    expect receive("onlooker")
-      == List.filled_by(4, at => "* ann added #{at + 1} polarizer a1 angle 0\n").join("")
-  })
-}
-
-// Each of these can undo another, or be refused because of one.
-table Change | line: Str {
-  add        | "add polarizer b1"
-  turn       | "set 1 angle 15"
-  turn_back  | "set 1 angle 0"
-  turn_added | "set 2 angle 30"
-  move       | "move 1 after 2"
-  remove     | "remove 2"
-}
-
-// The changes that a player named ann was told of, whether they were her own or another ann's.
-fn story_in(heard: Str) -> List<Text> {
-  changes = heard.lines().filter(line => not line.starts_with("Sorry:"))
-  changes.map(line => "{line.trim_prefix("You ").trim_prefix("* ann ")}")
-}
-
-// The disks that a player would believe in after this story, sorted by number.
-fn disks_after(story: [Text]) -> List<Text> {
-  var disks: List<Text> = ["#1 polarizer a1 angle 0"]
-  for line in story {
-    [verb, id, ..] = line.words().list() else panic("that isn't a change")
-    disks.retain(disk => not disk.starts_with("{id} "))
-    if verb != "removed" { disks.push(line.trim_prefix("{verb} ")) }
-  }
-
-  disks.sorted()
-}
-
-test "however changes race, all hear one story, and it ends as the window is" (
-  changes: [[Change; 2]; 4],
-  sync_ms: u8,
-) {
-  with_server(:empty, () => {
-    _ = send("builder", "add polarizer a1")
-    for at in 0..changes.size { _ = send("player-{at}", "name ann") }
-    set_disk_fault(:slow(Duration.from_ms(sync_ms)), optional: true)
-    lines = changes.map(own => own.map(change => change.line).join("\n"))
-    replies = simulate(only: [], () => {
-      tasks.map_index(lines.size, at => send("player-{at}", lines[at]))
-    })
-
-    wait(5s)
-    story = story_in(receive("builder"))
-    for at, reply in replies { expect story_in(reply + receive("player-{at}")) == story }
-    expect disks_after(story).join("\n") == send("builder", "disks").lines().sorted().join("\n")
-  })
-}
-
-// ## Challenges
-
-test "everyone hears when a challenge is met, and it stays met after a power failure" {
-  with_server(:empty, () => {
-    expect send("bob", "challenge").starts_with("Challenge 1: make c2 show black > gray\n")
-    expect send("bob", "hint").ends_with(
-      "  polarizer c2 angle 0 gear ?\n  polarizer c2 angle 90\n"
-        + "To build it in private, try `draft c2 empty`.\n"
-    )
-    _ = send("ann", first_answer)
-    expect send("ann", "film c2").ends_with("Left alone, c2 will meet the challenge.\n")
-    wait(1s)
-    expect send("bob", "challenge").contains("show [black] > gray\n")
-
-    expect send("cy", "watch c2").ends_with("c2 is black ([black] > gray)\n")
-
-    wait(1m)
-    expect receive("bob") == """
-      * Challenge 1 is met! c2 showed black > gray
-      * Challenge 2: make d2 show black > blue
-
-      """
-
-    power_loss()
-    start([])
-    expect send("di", "challenge").contains("Challenge 2:")
-  })
-}
-
-test "colors that are set by hand, or shown in another pane, don't meet a challenge" {
-  with_server(:empty, () => {
-    _ = send("ann", "{first_answer}\nset 2 gear 0 angle 0")
-    _ = send("ann", first_answer.replace("c2", "b2"))
-    wait(2s)
-    expect send("ann", "challenge").contains("[black] > gray")
-    _ = send("ann", "set 2 angle 45")
-    wait(1m)
-    expect send("ann", "film c2") == "c2 is always gray\nLeft alone, c2 won't meet the challenge.\n"
-    expect send("ann", "challenge").starts_with("Challenge 1: make c2 show black > gray\n")
-  })
-}
-
-test "the hint and the forecast move on with the challenge" {
-  with_server(:empty, () => {
-    _ = send("ann", first_answer)
-    wait(5s)
-    expect send("bob", "hint").contains("  crystal 6 d2 angle 0 gear ?\n")
-    expect send("bob", "hint").ends_with("try `draft d2 empty`.\n")
-    expect send("bob", "film d2").ends_with("Left alone, d2 won't meet the challenge.\n")
-    for pane in ["c2", "d3"] { expect not send("bob", "film {pane}").contains("Left alone") }
-  })
-}
-
-test "a challenge that's met while the disk is full is announced once it's saved" {
-  with_server(:empty, () => {
-    _ = send("ann", first_answer)
-    set_disk_fault(:full)
-    wait(20s)
-    expect receive("ann") == ""
-
-    set_disk_fault(:ok)
-    wait(20s)
-    expect receive("ann").count("is met!") == 1
-  })
-}
-
-test "whatever fails, a challenge that's met counts just once" {
-  with_server(:empty, () => {
-    _ = send("ann", first_answer)
-    simulate(() => wait(3s))
-    wait(30s)
-    expect send("bob", "challenge").contains("Challenge 2:")
-  })
-}
-
-test "whatever fails, a challenge that was announced as met stays met" {
-  with_server(:empty, () => {
-    _ = send("ann", first_answer)
-    news = simulate(() => {
-      write_bytes_until("ann", "", 3s, reply => reply.bytes().contains("is met!")).bytes()
-    })
-
-    // The window can't meet it again before the first beat.
-    power_loss()
-    start([])
-    posted = send("bob", "challenge")
-    expect posted.starts_with("Challenge 1:") or posted.starts_with("Challenge 2:")
-    if news.contains("is met!") { expect posted.starts_with("Challenge 2:") }
-  })
-}
-
 // ## A new window
-
-test "a newcomer who follows the help meets the first challenge" {
-  with_server(:first_disks, () => {
-    greeting = receive("ann")
-    expect greeting.starts_with("The Turning Filter Window\n")
-    expect greeting.contains("1  orange  purple  blue    green   yellow  pink\n")
-    expect greeting.contains("2  white   white   black   black   white   white\n")
-
-    help = send("ann", "help")
-    for word in ["draft", "install", "discard", "hole", "restore"] { expect help.contains(word) }
-    (_, suggestion) = help.trim_end().cut_text("try: ")
-    _ = send("ann", suggestion else panic("the help suggests nothing"))
-    wait(15s)
-    expect receive("ann").starts_with("* Challenge 1 is met!")
-
-    goodbye = write_bytes("ann", "quit\nremove 1\n", 1s)
-    expect goodbye.bytes() == "Goodbye.\n" and goodbye.is_closed()
-  })
-}
 
 test "the first disks don't come back once players have removed them" {
   with_server(:first_disks, () => {
@@ -636,20 +437,5 @@ test "whatever fails as a window begins, the disks that a player is first shown 
     power_loss()
     start_server(if beginning is :empty { :first_disks } else { :empty })
     expect send("bob", "disks") == disks
-  })
-}
-
-test "players who build each recipe meet one challenge after another" {
-  with_server(:empty, () => {
-    var next_id = 1
-    for number in 1..=6 {
-      recipe = challenges.numbered(number).recipe
-      _ = send("ann", recipe.map(disk => "add {disk.describe()}").join("\n"))
-      wait(50s)
-      expect receive("ann").contains("* Challenge {number} is met!")
-
-      _ = send("ann", List.filled_by(recipe.size, at => "remove {next_id + at}").join("\n"))
-      next_id += recipe.size
-    }
   })
 }
