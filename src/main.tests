@@ -1,7 +1,7 @@
 // Starting and stopping the server. The scenes of what players do are in scenes/, by subject.
 import tasks
 import server/scenarios {
-  checkpoint, kill, power_loss, send_sigterm, set_disk_fault, start, wait, write_bytes,
+  checkpoint, kill, power_loss, run_command, send_sigterm, set_disk_fault, start, wait, write_bytes,
 }
 import ./scenes/helpers {
   Beginning, before_any_server, disks_after_power_loss, is_truthful, listed_numbers, receive, send,
@@ -100,6 +100,17 @@ test "a window that was saved in the first layout still loads" {
     expect send("ann", "challenge").starts_with("Challenge 2:")
     expect send("ann", "add polarizer a1") == "You added #6 polarizer a1 angle 0\n"
   })
+}
+
+test "a second server on the same folder exits with 3, and the first carries on" {
+  with_server(:first_disks, () => {
+    expect run_command("--listen 127.0.0.1:8091").exit_code == 3
+    expect send("ann", "remove 3") == "You removed #3 crystal 4 a1 angle 45\n"
+  })
+}
+
+test "an unknown option exits with 2" {
+  before_any_server([], () => expect run_command("--listen 127.0.0.1:8091 --full").exit_code == 2)
 }
 
 // ## Shutting down

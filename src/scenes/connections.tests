@@ -1,6 +1,6 @@
 // What keeps a connection open, and what closes it.
-import server/scenarios { wait, write_bytes }
-import ./helpers { send, with_server }
+import server/scenarios { close, wait, write_bytes }
+import ./helpers { before_any_server, start_server, listed_numbers, receive, send, with_server }
 
 with scenarios
 
@@ -22,6 +22,32 @@ test "a player may fall silent at any point, even in the middle of a line" {
     _ = write_bytes("ann", typed[..pause_at], 1s)
     wait(pause)
     expect send("ann", typed[pause_at..]) == "You are ann.\n"
+  })
+}
+
+// `with_server` would use up some guests' numbers, as it connects to see if the server is
+// listening.
+test "a guest's last line is ignored if it has no newline" {
+  before_any_server([], () => {
+    start_server(:first_disks)
+    _ = receive("ann")
+    _ = send("bob", "remove 3")
+    expect receive("ann") == "* guest2 removed #3 crystal 4 a1 angle 45\n"
+
+    _ = write_bytes("bob", "remove 4", 1s)
+    close("bob")
+    wait(1s)
+    expect receive("ann") == ""
+    expect listed_numbers("ann").starts_with("1 2 4 ")
+  })
+}
+
+test "a line may have 256 bytes, and a longer one closes the connection" {
+  with_server(:first_disks, () => {
+    expect send("ann", "remove 3".pad_end(256)) == "You removed #3 crystal 4 a1 angle 45\n"
+    goodbye = write_bytes("ann", "{"remove 4".pad_end(257)}\n", 1s)
+    expect goodbye.bytes() == "Sorry: That line is too long. Goodbye.\n" and goodbye.is_closed()
+    expect listed_numbers("bob").starts_with("1 2 4 ")
   })
 }
 

@@ -71,6 +71,21 @@ test "a draft with no disks names its pane" {
   })
 }
 
+test "a draft is drawn in its player's style, and `color` shows them the shared window" {
+  with_server(:first_disks, () => {
+    shared_frame = send("ann", "look")
+    _ = send("ann", "color on\ndraft c2")
+    painted = send("ann", "trace c2 at 0")
+    expect painted.starts_with("Draft: c2 at beat 0,") and painted.contains("\u{1b}[")
+
+    frame = send("ann", "color off")
+    expect frame == shared_frame and not frame.contains("Draft: ")
+    plain = send("ann", "trace c2 at 0")
+    expect plain.starts_with("Draft: c2 at beat 0,")
+    expect (frame + plain).bytes.all(byte => byte is '\n' | ' '..='~')
+  })
+}
+
 test "a drafter hears the news, which doesn't alter the draft that they watch" {
   with_server(:first_disks, () => {
     name_ann_and_bob()

@@ -141,6 +141,20 @@ test "only kinds, thicknesses, angles, gears and order stop an install" {
   })
 }
 
+test "gears are compared as they were given, so 0/2 stops an install until it's 0 again" {
+  with_server(:first_disks, () => {
+    name_ann_and_bob()
+    _ = send("ann", "draft c2")
+    expect send("bob", "set 2 gear 0/2") == "You set #2 polarizer c2-d2 angle 90\n"
+    _ = receive("ann")
+    expect send("ann", "install") == has_changed("c2")
+
+    _ = send("bob", "set 2 gear 0")
+    _ = receive("ann")
+    expect send("ann", "install") == "You installed c2: #17 #18\n"
+  })
+}
+
 test "when two installs of a pane race, exactly one succeeds" {
   with_server(:first_disks, () => {
     name_ann_and_bob()

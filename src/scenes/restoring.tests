@@ -10,6 +10,9 @@ with scenarios
 
 const nothing_to_restore = "Sorry: You have nothing to restore.\n"
 
+const nothing_in_draft =
+  "Sorry: You have nothing to restore in this draft. `install` or `discard` it first.\n"
+
 // ## In the window
 
 test "a disk is restored once, and that's announced and survives a restart" {
@@ -197,18 +200,39 @@ test "a draft restores only its own disks, and the window's removal waits for a 
     name_ann_and_bob()
     _ = send("ann", "remove 3\ndraft c2")
     _ = receive("bob")
-    refusal = "Sorry: You have nothing to restore in this draft. `install` or `discard` it first.\n"
-    expect send("ann", "restore") == refusal
+    expect send("ann", "restore") == nothing_in_draft
     _ = send("ann", "remove 1\nremove 9")
     expect send("ann", "restore") == "Draft: You restored #3 polarizer c2 angle 0\n"
     expect send("ann", "disks") == "Draft: #3 polarizer c2 angle 0\n#2 polarizer c2 angle 90\n"
-    expect send("ann", "restore") == refusal
+    expect send("ann", "restore") == nothing_in_draft
     expect receive("bob") == ""
 
     _ = send("ann", "remove 2\n{ending}")
     expect send("ann", "restore") == restored
     expect send("ann", "restore") == nothing_to_restore
     expect send("ann", "draft c2\nrestore") == "Drafting c2.\n{nothing_to_restore}"
+  })
+}
+
+test "a draft's other changes, made or refused, don't make it forget its removal" {
+  with_server(:first_disks, () => {
+    _ = send(
+      "ann",
+      "draft c2\nremove 1\nadd crystal 2 c2 before 2\nset 2 angle 45\nmove 2 before 3",
+    )
+    expect send("ann", "add polarizer d2").starts_with("Sorry:")
+    expect send("ann", "restore") == "Draft: You restored #4 polarizer c2 angle 0\n"
+    expect send("ann", "disks")
+      == "Draft: #4 polarizer c2 angle 0\n#2 polarizer c2 angle 45\n#3 crystal 2 c2 angle 0\n"
+  })
+}
+
+test "a draft's disk is restored once, and a discard then leaves the window's to restore" {
+  with_server(:first_disks, () => {
+    _ = send("ann", "remove 3\ndraft c2\nremove 2\nrestore")
+    expect send("ann", "restore") == nothing_in_draft
+    _ = send("ann", "discard")
+    expect send("ann", "restore") == "You restored #17 crystal 4 a1 angle 45\n"
   })
 }
 
@@ -233,6 +257,15 @@ test "a removal that was restored within the installed draft still forgets the w
     _ = send("ann", "remove 3\ndraft c2\nremove 2")
     expect send("ann", "restore") == "Draft: You restored #3 polarizer c2 angle 90\n"
     expect send("ann", "install") == "You installed c2: #17 #18\n"
+    expect send("ann", "restore") == nothing_to_restore
+  })
+}
+
+test "a removal that the installed draft had no room to restore still forgets the window's" {
+  with_server(:first_disks, () => {
+    _ = send("ann", "remove 3\ndraft c2\nremove 1{"\nadd crystal 1 c2".repeat(7)}")
+    expect send("ann", "restore") == "Sorry: c2 already has 8 layers. Remove one first.\n"
+    expect send("ann", "install") == "You installed c2: #17 #18 #19 #20 #21 #22 #23 #24\n"
     expect send("ann", "restore") == nothing_to_restore
   })
 }
