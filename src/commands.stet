@@ -17,7 +17,6 @@ import ./window { Layer, Refusal, Removal, Window, max_layers }
 // Each change is written to disk and told to everyone, so one address can't make them without end.
 const change_pace = rate.Rate { name: "changes", n: 10, per: 1s, burst: 500 }
 
-const not_saved: Str = "Sorry: That couldn't be saved. Try again later.\n"
 const no_draft: Str = "Sorry: You have no draft. Try `draft c2`.\n"
 
 // A change holds the one permit from its save to its announcement, so that the news is in the order
@@ -127,9 +126,10 @@ fn change_disk(
   verb: Str,
   apply: pure fn(edit Window, edit Removal?) -> Layer fails Refusal uses nothing,
 ) -> Text {
-  edit draft = player.draft else return change(edit player, verb, (window, last_removal) => {
-    apply(edit window, edit last_removal).describe()
-  })
+  edit draft = player.draft
+    else return reply_to(change(edit player, verb, (window, last_removal) => {
+      apply(edit window, edit last_removal).describe()
+    }))
 
   layer = draft.change(apply) catch refusal { return "Sorry: {explain(refusal)}\n" }
   views.of_draft("You {verb} {layer.describe()}\n")
@@ -150,16 +150,17 @@ fn install(edit player: Player, anyway: Bool) -> Text {
   claim has_removed or identical(player.last_removal, old player.last_removal)
 
   draft = player.draft else return no_draft
-  reply = change(edit player, "installed", (window, _) => {
+  outcome = change(edit player, "installed", (window, _) => {
     describe_stack(draft.pane, draft.install(edit window, anyway))
   })
 
-  if reply.starts_with("You ") {
+  if outcome is :saved(_) {
     player.draft = none
     if draft.has_removed { player.last_removal = none }
   }
 
-  reply
+  // The draft is kept if the save is in doubt, and `disks` would then only show the draft.
+  reply_to(outcome, if_in_doubt: "Try `install` again.")
 }
 
 fn describe_stack(pane: Pane, ids: [Int]) -> Text {
@@ -167,26 +168,29 @@ fn describe_stack(pane: Pane, ids: [Int]) -> Text {
   "{pane.name()}: {ids.map(id => "#{id}").join(" ")}"
 }
 
+// ## Saving
+
+// How a change to the shared window ended. One that's saved has words that follow its author's
+// name.
+type Outcome = saved(deed: Text) | refused(Refusal) | over_limit | not_saved | in_doubt
+
 // Changes the shared window. `apply` returns the words for what it changed, which follow the verb.
 fn change(
   edit player: Player,
   verb: Str,
   apply: pure fn(edit Window, edit Removal?) -> Text fails Refusal uses nothing,
-) -> Text {
-  // Nobody is told of a change until the store has said that it's on disk, and then its author is.
-  claim result.starts_with("You ") == (saved_state.Database.change returned _)
+) -> Outcome {
+  // Nobody is told of a change until the store has said that it's saved, and then its author is.
+  claim (result is :saved(_)) == (saved_state.Database.change returned _)
   claim before stage.announce(_, _) { saved_state.Database.change returned _ }
   claim saved_state.Database.change.calls.size <= 1
 
   // A change that isn't confirmed leaves the player with the same disk to restore.
   claim saved_state.Database.change returned _ or identical(player, old player)
 
-  if not rate.spend(change_pace, "{player.address}", 1) {
-    return "Sorry: That's too many changes at once. Wait a moment.\n"
-  }
-
+  if not rate.spend(change_pace, "{player.address}", 1) { return :over_limit }
   semaphore.with_permit(Turn, () => save_and_announce(edit player, verb, apply)) catch _ {
-    not_saved
+    :not_saved
   }
 }
 
@@ -194,8 +198,8 @@ fn save_and_announce(
   edit player: Player,
   verb: Str,
   apply: pure fn(edit Window, edit Removal?) -> Text fails Refusal uses nothing,
-) -> Text {
-  claim result.starts_with("You ") == (saved_state.Database.change returned _)
+) -> Outcome {
+  claim (result is :saved(_)) == (saved_state.Database.change returned _)
 
   (what, last_removal) = database.change(rules.no_caller(), (state, _) => {
     var removal = copy player.last_removal
@@ -203,27 +207,35 @@ fn save_and_announce(
     (words, removal)
   }) catch e {
     match e {
-      Refusal(refusal) => return "Sorry: {explain(refusal)}\n"
+      Refusal(refusal) => return :refused(refusal)
       error.Error(failure) => {
         Log.line("can't save a change: {failure}")
-        if failure.had_no_effect() { return not_saved }
-
-        // While the storage is broken, it may hold a change that `disks` doesn't show. To a player
-        // who's drafting, `disks` would only show the draft.
-        advice = if player.draft is none {
-          "Check with `disks`, and again if the server restarts."
-        } else {
-          "Try `install` again."
-        }
-
-        return "Sorry: That may not have been saved. {advice}\n"
+        return if failure.had_no_effect() { :not_saved } else { :in_doubt }
       }
     }
   }
 
   player.last_removal = last_removal
   stage.announce("{player.title()} {verb} {what}", author: player.id)
-  "You {verb} {what}\n"
+  :saved("{verb} {what}")
+}
+
+// ## Replies to changes
+
+// While the storage is broken, it may hold a change that `disks` doesn't show.
+const check_disks = "Check with `disks`, and again if the server restarts."
+
+fn reply_to(outcome: Outcome, if_in_doubt: Str = check_disks) -> Text {
+  // Only a change that's saved is confirmed to its author.
+  claim result.starts_with("You ") == (outcome is :saved(_))
+
+  match outcome {
+    :saved(deed) => "You {deed}\n"
+    :refused(refusal) => "Sorry: {explain(refusal)}\n"
+    :over_limit => "Sorry: That's too many changes at once. Wait a moment.\n"
+    :not_saved => "Sorry: That couldn't be saved. Try again later.\n"
+    :in_doubt => "Sorry: That may not have been saved. {if_in_doubt}\n"
+  }
 }
 
 fn explain(refusal: Refusal) -> Text {
