@@ -12,11 +12,12 @@ import ./stage
 import ./state { database }
 import ./views
 import ./welcome
-import ./window { Layer, Refusal, Removal, Window, max_layers }
+import ./window { Layer, Refusal, Window, max_layers }
 
 // Each change is written to disk and told to everyone, so one address can't make them without end.
 const change_pace = rate.Rate { name: "changes", n: 10, per: 1s, burst: 500 }
 
+const nothing_to_restore: Str = "Sorry: You have nothing to restore.\n"
 const no_draft: Str = "Sorry: You have no draft. Try `draft c2`.\n"
 
 // A change holds the one permit from its save to its announcement, so that the news is in the order
@@ -29,6 +30,10 @@ pub fn run(edit player: Player, command: Command) -> Text {
   claim if old player.draft is not none and command is not :install(_) {
     saved_state.Database.change never called and stage.announce never called
   }
+
+  // No command alters which of the window's disks a player can restore, unless its change is saved.
+  claim saved_state.Database.change returned _
+    or identical(player.last_removal, old player.last_removal)
 
   match command {
     :nothing => ""
@@ -53,10 +58,9 @@ pub fn run(edit player: Player, command: Command) -> Text {
     })
     :challenge => views.challenge(stage.current_round())
     :hint => views.hint(stage.current_round().challenge)
-    :add(disk, place) => change_disk(edit player, "added", (window, _) => window.add(disk, place))
-    :set(id, settings) =>
-      change_disk(edit player, "set", (window, _) => window.adjust(id, settings))
-    :move(id, place) => change_disk(edit player, "moved", (window, _) => window.move(id, place))
+    :add(disk, place) => change_disk(edit player, "added", window => window.add(disk, place))
+    :set(id, settings) => change_disk(edit player, "set", window => window.adjust(id, settings))
+    :move(id, place) => change_disk(edit player, "moved", window => window.move(id, place))
     :remove(id) => remove(edit player, id)
     :restore => restore(edit player)
     :draft(pane, start) => begin_draft(edit player, pane, start)
@@ -97,42 +101,43 @@ fn begin_draft(edit player: Player, pane: Pane, start: Start) -> Text {
   "Drafting {pane.name()}.\n"
 }
 
-fn remove(edit player: Player, id: Int) -> Text {
-  change_disk(edit player, "removed", (window, last_removal) => {
-    removal = window.remove(id)
-    last_removal = removal
-    removal.layer
-  })
-}
+// ## Changes
+// Only `remove`, `restore` and `install` touch a player's last removal from the window, and only
+// once their change is saved. A draft keeps its own, so no disk crosses between a draft and the
+// window.
 
-// A disk only goes back to where it came from, so none crosses between a draft and the window.
-fn restore(edit player: Player) -> Text {
-  remembered = if player.draft is some(draft) { draft.last_removal } else { player.last_removal }
-  removal = remembered else {
-    if player.last_removal is none { return "Sorry: You have nothing to restore.\n" }
-    return "Sorry: You have nothing to restore in this draft. `install` or `discard` it first.\n"
-  }
-
-  change_disk(edit player, "restored", (window, last_removal) => {
-    last_removal = none
-    window.restore(removal)
-  })
-}
-
-// Changes the player's draft if they have one, and otherwise the shared window. `apply` may also
-// edit their last removal from it, and that edit is only kept if the change is confirmed.
+// Changes the player's draft if they have one, and otherwise the shared window.
 fn change_disk(
   edit player: Player,
   verb: Str,
-  apply: pure fn(edit Window, edit Removal?) -> Layer fails Refusal uses nothing,
+  apply: pure fn(edit Window) -> Layer fails Refusal uses nothing,
 ) -> Text {
-  edit draft = player.draft
-    else return reply_to(change(edit player, verb, (window, last_removal) => {
-      apply(edit window, edit last_removal).describe()
-    }))
+  if edit player.draft is some(draft) { return reply_in_draft(verb, () => draft.change(apply)) }
 
-  layer = draft.change(apply) catch refusal { return "Sorry: {explain(refusal)}\n" }
-  views.of_draft("You {verb} {layer.describe()}\n")
+  reply_to(change(player, apply, layer => "{verb} {layer.describe()}"))
+}
+
+fn remove(edit player: Player, id: Int) -> Text {
+  if edit player.draft is some(draft) { return reply_in_draft("removed", () => draft.remove(id)) }
+
+  outcome =
+    change(player, window => window.remove(id), removal => "removed {removal.layer.describe()}")
+  if outcome is :saved(removal, _) { player.last_removal = removal }
+  reply_to(outcome)
+}
+
+fn restore(edit player: Player) -> Text {
+  if edit player.draft is some(draft) {
+    if draft.last_removal is not none { return reply_in_draft("restored", () => draft.restore()) }
+    if player.last_removal is none { return nothing_to_restore }
+    return "Sorry: You have nothing to restore in this draft. `install` or `discard` it first.\n"
+  }
+
+  removal = player.last_removal else return nothing_to_restore
+  outcome =
+    change(player, window => window.restore(removal), layer => "restored {layer.describe()}")
+  if outcome is :saved(_, _) { player.last_removal = none }
+  reply_to(outcome)
 }
 
 fn install(edit player: Player, anyway: Bool) -> Text {
@@ -150,11 +155,13 @@ fn install(edit player: Player, anyway: Bool) -> Text {
   claim has_removed or identical(player.last_removal, old player.last_removal)
 
   draft = player.draft else return no_draft
-  outcome = change(edit player, "installed", (window, _) => {
-    describe_stack(draft.pane, draft.install(edit window, anyway))
-  })
+  outcome = change(
+    player,
+    window => draft.install(edit window, anyway),
+    ids => "installed {describe_stack(draft.pane, ids)}",
+  )
 
-  if outcome is :saved(_) {
+  if outcome is :saved(_, _) {
     player.draft = none
     if draft.has_removed { player.last_removal = none }
   }
@@ -170,42 +177,35 @@ fn describe_stack(pane: Pane, ids: [Int]) -> Text {
 
 // ## Saving
 
-// How a change to the shared window ended. One that's saved has words that follow its author's
-// name.
-type Outcome = saved(deed: Text) | refused(Refusal) | over_limit | not_saved | in_doubt
+// How a change to the shared window ended. A saved one has what the change returned, and the words
+// for it that follow its author's name.
+type Outcome<T> = saved(value: T, deed: Text) | refused(Refusal) | over_limit | not_saved | in_doubt
 
-// Changes the shared window. `apply` returns the words for what it changed, which follow the verb.
-fn change(
-  edit player: Player,
-  verb: Str,
-  apply: pure fn(edit Window, edit Removal?) -> Text fails Refusal uses nothing,
-) -> Outcome {
+// Changes the shared window, and tells the other players.
+fn change<T: Copy + Owned>(
+  player: Player,
+  apply: pure fn(edit Window) -> T fails Refusal uses nothing,
+  describe: pure fn(T) -> Text uses nothing,
+) -> Outcome<T> {
   // Nobody is told of a change until the store has said that it's saved, and then its author is.
-  claim (result is :saved(_)) == (saved_state.Database.change returned _)
+  claim (result is :saved(_, _)) == (saved_state.Database.change returned _)
   claim before stage.announce(_, _) { saved_state.Database.change returned _ }
   claim saved_state.Database.change.calls.size <= 1
 
-  // A change that isn't confirmed leaves the player with the same disk to restore.
-  claim saved_state.Database.change returned _ or identical(player, old player)
-
   if not rate.spend(change_pace, "{player.address}", 1) { return :over_limit }
-  semaphore.with_permit(Turn, () => save_and_announce(edit player, verb, apply)) catch _ {
+  semaphore.with_permit(Turn, () => save_and_announce(player, apply, describe)) catch _ {
     :not_saved
   }
 }
 
-fn save_and_announce(
-  edit player: Player,
-  verb: Str,
-  apply: pure fn(edit Window, edit Removal?) -> Text fails Refusal uses nothing,
-) -> Outcome {
-  claim (result is :saved(_)) == (saved_state.Database.change returned _)
+fn save_and_announce<T: Copy + Owned>(
+  player: Player,
+  apply: pure fn(edit Window) -> T fails Refusal uses nothing,
+  describe: pure fn(T) -> Text uses nothing,
+) -> Outcome<T> {
+  claim (result is :saved(_, _)) == (saved_state.Database.change returned _)
 
-  (what, last_removal) = database.change(rules.no_caller(), (state, _) => {
-    var removal = copy player.last_removal
-    words = apply(edit state.window, edit removal)
-    (words, removal)
-  }) catch e {
+  value = database.change(rules.no_caller(), (state, _) => apply(edit state.window)) catch e {
     match e {
       Refusal(refusal) => return :refused(refusal)
       error.Error(failure) => {
@@ -215,9 +215,9 @@ fn save_and_announce(
     }
   }
 
-  player.last_removal = last_removal
-  stage.announce("{player.title()} {verb} {what}", author: player.id)
-  :saved("{verb} {what}")
+  deed = describe(value)
+  stage.announce("{player.title()} {deed}", author: player.id)
+  :saved(value, deed)
 }
 
 // ## Replies to changes
@@ -225,17 +225,22 @@ fn save_and_announce(
 // While the storage is broken, it may hold a change that `disks` doesn't show.
 const check_disks = "Check with `disks`, and again if the server restarts."
 
-fn reply_to(outcome: Outcome, if_in_doubt: Str = check_disks) -> Text {
+fn reply_to<T>(outcome: Outcome<T>, if_in_doubt: Str = check_disks) -> Text {
   // Only a change that's saved is confirmed to its author.
-  claim result.starts_with("You ") == (outcome is :saved(_))
+  claim result.starts_with("You ") == (outcome is :saved(_, _))
 
   match outcome {
-    :saved(deed) => "You {deed}\n"
+    :saved(_, deed) => "You {deed}\n"
     :refused(refusal) => "Sorry: {explain(refusal)}\n"
     :over_limit => "Sorry: That's too many changes at once. Wait a moment.\n"
     :not_saved => "Sorry: That couldn't be saved. Try again later.\n"
     :in_doubt => "Sorry: That may not have been saved. {if_in_doubt}\n"
   }
+}
+
+fn reply_in_draft(verb: Str, change_draft: fn() -> Layer fails Refusal) -> Text {
+  layer = change_draft() catch refusal { return "Sorry: {explain(refusal)}\n" }
+  views.of_draft("You {verb} {layer.describe()}\n")
 }
 
 fn explain(refusal: Refusal) -> Text {

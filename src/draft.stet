@@ -14,11 +14,11 @@ pub type Draft {
 }
   // Each disk covers just the draft's pane.
   claim every layer in @window.layers { layer.disk.area == @pane.area() }
-  // Every removal counts, and nothing takes that back.
+  // Every removal counts, nothing else does, and nothing takes that back.
   claim if @last_removal is not none { @has_removed }
-  claim every method {
-    if old @has_removed { @has_removed }
-  }
+  claim every method except [remove] { @has_removed == old @has_removed }
+  // Other changes don't make a draft forget its last removal.
+  claim every method except [remove, restore] { identical(@last_removal, old @last_removal) }
 
 // What a new draft holds.
 pub type Start = copies | empty
@@ -35,22 +35,41 @@ fn copies_of(window: Window, pane: Pane) -> List<Disk> {
   window.disks_at(pane).map(disk => Disk { ..disk, area: pane.area() })
 }
 
-// Makes one of the window's changes to the draft, unless that would give a disk another pane.
+// Adds, sets or moves a disk, unless that would give one another pane.
 pub fn Draft.change(
   edit self,
-  apply: pure fn(edit Window, edit Removal?) -> Layer fails Refusal uses nothing,
+  apply: pure fn(edit Window) -> Layer fails Refusal uses nothing,
 ) -> Layer {
   claim if fails { identical(self, old self) }
 
-  var changed = @window, last_removal = @last_removal
-  layer = apply(edit changed, edit last_removal)
+  var changed = @window
+  layer = apply(edit changed)
   if changed.layers.any(each => each.disk.area != @pane.area()) {
     fail Refusal.outside_draft(@pane)
   }
 
   @window = changed
-  @last_removal = last_removal
-  if last_removal is not none { @has_removed = true }
+  layer
+}
+
+pub fn Draft.remove(edit self, id: Int) -> Layer {
+  claim if fails { identical(self, old self) }
+  claim if succeeds { @has_removed and @last_removal?.layer == result }
+
+  removal = @window.remove(id)
+  @last_removal = removal
+  @has_removed = true
+  removal.layer
+}
+
+pub fn Draft.restore(edit self) -> Layer {
+  proved require @last_removal is not none
+
+  claim if fails { identical(self, old self) } else { @last_removal is none }
+
+  removal = @last_removal else panic("there's a removal to restore")
+  layer = @change(window => window.restore(removal))
+  @last_removal = none
   layer
 }
 
