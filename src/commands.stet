@@ -10,6 +10,7 @@ import ./player { Player, Watch }
 import ./protocol { Command }
 import ./stage
 import ./state { database }
+import ./turning { Beat }
 import ./views
 import ./welcome
 import ./window { Layer, Refusal, Window, max_layers }
@@ -41,7 +42,7 @@ pub fn run(edit player: Player, command: Command) -> Text {
     :watch(pane) => {
       player.watch = Watch { pane }
       reply = "Watching. Press Enter to stop.\n"
-      if player.draft is some(draft) and pane == draft.pane { views.of_draft(reply) } else { reply }
+      if pane is some(watched) { show_pane(player, watched, (_, _) => reply) } else { reply }
     }
     :disks => match player.draft {
       some(draft) => views.draft_disk_list(draft)
@@ -49,9 +50,9 @@ pub fn run(edit player: Player, command: Command) -> Text {
     }
     :trace(pane, at) => {
       beat = at else stage.current_beat()
-      show_pane(player, pane, window => views.light_trace(window, pane, beat, player.style))
+      show_pane(player, pane, (window, _) => views.light_trace(window, pane, beat, player.style))
     }
-    :film(pane) => show_pane(player, pane, window => {
+    :film(pane) => show_pane(player, pane, (window, _) => {
       posted = stage.current_round().challenge
       film = views.film(window, pane, player.style)
       if pane == posted.pane { film + views.forecast(window, posted) } else { film }
@@ -83,13 +84,25 @@ pub fn look(player: Player) -> Text {
   views.frame(database.state().window, stage.current_beat(), stage.current_round(), player.style)
 }
 
-// Draws the player's draft if it's of this pane, and otherwise the shared window.
-fn show_pane(player: Player, pane: Pane, view: fn(Window) -> Text) -> Text {
+// What a player who watches one pane is shown at each beat.
+pub fn glance(player: Player, pane: Pane, beat: Beat) -> Text {
+  show_pane(player, pane, (window, source) => match source {
+    :shared => views.judged_glance(window, pane, beat, stage.current_round(), player.style)
+    :draft => views.glance(window, pane, beat, player.style)  // A draft has no progress to show.
+  })
+}
+
+// Which window a view is given.
+type Source = shared | draft
+
+// Every view of one pane goes through this. It draws the player's draft, and marks it as such, if
+// that's of this pane, and otherwise draws the shared window.
+fn show_pane(player: Player, pane: Pane, view: fn(Window, Source) -> Text) -> Text {
   if player.draft is some(draft) and draft.pane == pane {
-    return views.of_draft(view(draft.window))
+    return views.of_draft(view(draft.window, :draft))
   }
 
-  view(database.state().window)
+  view(database.state().window, :shared)
 }
 
 fn begin_draft(edit player: Player, pane: Pane, start: Start) -> Text {

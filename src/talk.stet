@@ -71,10 +71,7 @@ fn take_updates(edit player: Player) -> Text {
   if not news.is_empty() { watch.lines_to_erase = 0 }  // The news has to stay on the screen.
   if watch.last_shown == beat { return news }
   watch.last_shown = beat
-  if player.draft is some(draft) and watch.pane == draft.pane {
-    return news + views.draft_glance(draft, beat, style)
-  }
-
+  if watch.pane is some(pane) { return news + commands.glance(player, pane, beat) }
   news + next_frame(edit watch, beat, style)
 }
 
@@ -85,11 +82,7 @@ fn take_news(edit player: Player) -> Text {
 }
 
 fn next_frame(edit watch: Watch, beat: Beat, style: Style) -> Text {
-  window = database.state().window
-  round = stage.current_round()
-  if watch.pane is some(pane) { return views.glance(window, pane, beat, round, style) }
-
-  frame = views.frame(window, beat, round, style)
+  frame = views.frame(database.state().window, beat, stage.current_round(), style)
   if style is :plain { return frame }
   stale = replace(edit watch.lines_to_erase, frame.count("\n"))
   if stale == 0 { frame } else { paint.erase_lines(stale) + frame }

@@ -62,7 +62,12 @@ pub fn disk_list(window: Window) -> Text {
 // ## One pane
 
 // One line for each beat that a player watches a pane.
-pub fn glance(window: Window, pane: Pane, beat: Beat, round: Round, style: Style) -> Text {
+pub fn glance(window: Window, pane: Pane, beat: Beat, style: Style) -> Text {
+  "{color_at(window, pane, beat, style)}\n"
+}
+
+// The same, with the challenge's progress if this is its pane.
+pub fn judged_glance(window: Window, pane: Pane, beat: Beat, round: Round, style: Style) -> Text {
   progress = if pane == round.challenge.pane { " ({round.progress()})" } else { "" }
   "{color_at(window, pane, beat, style)}{progress}\n"
 }
@@ -145,11 +150,6 @@ pub fn of_draft(view: Str) -> Text { "Draft: {view}" }
 pub fn draft_disk_list(draft: Draft) -> Text {
   if draft.window.layers.is_empty() { return of_draft("{draft.pane.name()} has no disks.\n") }
   of_draft(disk_list(draft.window))
-}
-
-// A draft isn't judged, so it has no progress to show.
-pub fn draft_glance(draft: Draft, beat: Beat, style: Style) -> Text {
-  of_draft("{color_at(draft.window, draft.pane, beat, style)}\n")
 }
 
 // ## Challenges
