@@ -62,7 +62,8 @@ fn main() {
   options = cli.read<Options>("window")
   folder: Path = options.data?.path() else "data"
   with saved_state.Store = database.open_in(folder, saved_state.Options {}) {
-    if database.state().is_new() {
+    // `begin` is safe without this test, which spares each later start a change to the store.
+    if not database.state().has_begun() {
       first = if options.empty { Window() } else { welcome.first_window }
       database.change(rules.no_caller(), (state, _) => state.begin(first))
     }

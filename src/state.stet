@@ -8,23 +8,26 @@ import ./window { Window }
 pub type State {
   pub window: Window = Window(),
   pub readonly challenge: Number = 1,  // the first one that hasn't been met
+  // A window that began with disks shows that by having had one, so only an empty beginning needs a
+  // record. Leaving this unset otherwise lets a build from before this field open those folders.
   began_empty: Bool = false,
 }
 
 pub State is store.Tables
 
-// Whether the window has still to get its first disks, or none.
-pub fn State.is_new(self) -> Bool { @window.is_new() and not @began_empty }
+// Whether the window has been given its first disks, or has been left empty on purpose.
+pub fn State.has_begun(self) -> Bool { @window.has_had_a_disk() or @began_empty }
 
-// Gives a new window these disks, which may be none. A window only begins once.
+// Gives the window its first disks, which may be none. This does nothing if it has already begun,
+// so that no caller can replace what players have built.
 pub fn State.begin(edit self, first: Window) {
-  claim not @is_new()
-  claim if (old self).is_new() { @window == first } else { identical(self, old self) }
+  claim @has_begun()
+  claim if (old self).has_begun() { identical(self, old self) } else { @window == first }
   claim @challenge == old @challenge
 
-  if not @is_new() { return }
+  if @has_begun() { return }
   @window = first
-  @began_empty = first.is_new()
+  @began_empty = not first.has_had_a_disk()
 }
 
 // Returns the next challenge's number. A save that seemed to fail may have been made, so calling

@@ -27,9 +27,9 @@ test "a removed disk's number can't be brought back, or made free again" {
   expect not is_allowed(before, State {})
 }
 
-test "a window that was saved with no record of its beginning is only new if it never had a disk" {
-  expect state_after(added: 0, removed: []).is_new()
-  expect not state_after(added: 1, removed: each([], [1])).is_new()
+test "a window that was saved with no record of its beginning has begun if it ever had a disk" {
+  expect not state_after(added: 0, removed: []).has_begun()
+  expect state_after(added: 1, removed: each([], [1])).has_begun()
 }
 
 test "a challenge can't be skipped or posted again" {

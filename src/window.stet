@@ -56,8 +56,8 @@ pub type Refusal =
 
 pub fn Window.new() -> Window { Window {} }
 
-// Whether no disk has ever been added.
-pub fn Window.is_new(self) -> Bool { @next_id == 1 }
+// This stays true once the disks are removed.
+pub fn Window.has_had_a_disk(self) -> Bool { @next_id > 1 }
 
 // Whether no number that `earlier` has retired is in use again, or could be given out again.
 pub fn Window.reuses_no_number_of(self, earlier: Window) -> Bool {
