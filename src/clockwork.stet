@@ -46,7 +46,7 @@ pub fn run() {
   }
 }
 
-// Players only hear that a challenge is met once that's on disk. If it can't be saved, the round
+// Players only hear that a challenge is met once that's saved. If it can't be saved, the round
 // stays met, and the next beat tries again.
 fn post_challenge_after(met: Number) {
   claim before State.pass_challenge(_, number) { number == met }

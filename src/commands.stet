@@ -1,4 +1,4 @@
-// Carries out players' commands. A change gets its reply only once it's safely on disk.
+// Carries out players' commands. A change gets its reply only once it's safely saved.
 import error
 import semaphore { Semaphore }
 import server/rate
@@ -15,7 +15,7 @@ import ./views
 import ./welcome
 import ./window { Layer, Refusal, Window, max_layers }
 
-// Each change is written to disk and told to everyone, so one address can't make them without end.
+// Each change is saved and told to everyone, so one address can't make them without end.
 const change_pace = rate.Rate { name: "changes", n: 10, per: 1s, burst: 500 }
 
 const nothing_to_restore: Str = "Sorry: You have nothing to restore.\n"

@@ -69,7 +69,7 @@ test "whatever fails as a window begins, the disks that a player is first shown 
   before_any_server([], () => {
     simulate(() => {
       start_server(beginning)
-      wait(1m)  // A simulation delays the disk, and `start` returns before the server listens.
+      wait(1m)  // A simulation delays the storage, and `start` returns before the server listens.
     })
 
     disks = send("ann", "disks")

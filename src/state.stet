@@ -1,4 +1,4 @@
-// What's saved on disk.
+// What's saved in the data folder.
 import server/saved_state
 import server/store
 import ./challenges { Number }

@@ -25,7 +25,7 @@ pub const options: listener.Options = listener.Options {
 }
 
 pub fn handle_connection(edit connection: listener.Connection) {
-  // A command may wait for the disk, so nothing that the player should hear is held back behind it.
+  // A command may wait for a save, so nothing that the player should hear is held back behind it.
   claim before commands.run(_, _) {
     after listener.Connection.send(_, _) returned _ { listener.Connection.flush returned _ }
   }

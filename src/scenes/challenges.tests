@@ -92,7 +92,7 @@ test "players who build each recipe meet one challenge after another" {
 
 // ## Failures
 
-test "a challenge that's met while the disk is full is announced once it's saved" {
+test "a challenge that's met while the storage is full is announced once it's saved" {
   with_server(:empty, () => {
     _ = send("ann", first_answer)
     set_disk_fault(:full)

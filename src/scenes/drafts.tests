@@ -99,7 +99,7 @@ test "a drafter hears the news, which doesn't alter the draft that they watch" {
   })
 }
 
-test "an empty draft needs no disk space, and is lost with its connection" {
+test "an empty draft needs no storage, and is lost with its connection" {
   with_server(:first_disks, () => {
     name_ann_and_bob()
     set_disk_fault(:full)
