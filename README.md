@@ -1,24 +1,42 @@
 # The Turning Filter Window
 
-A shared window of crystal slips and geared polarizing filters, where adding a dark layer can make a black pane shine. It's a TCP server, and any line-by-line client can play.
+This is a game about light, which several people play together. They share one window of crystal slips and geared polarizing filters, where adding a dark layer can make a black pane shine. The program is a TCP server, and any line-by-line client can play.
 
-Each of the 24 panes is a stack of turning disks, and one disk may overlap many panes. The server turns the gears once a second, follows red, green and blue light through each stack, and posts sequences of colors for everyone to achieve together.
+Each of the window's 24 panes is a stack of turning filters, called disks, and one disk may overlap many panes. The server turns the gears once a second, which is one beat. It follows red, green and blue light through each stack, and posts challenges, which are sequences of colors for everyone to achieve together.
 
 ## Running it
+
+Build the server, and start it:
 
     stet build
     tmp/main --listen 127.0.0.1:9000
 
-The window is saved in the folder `data`, or in the one that `--data` names. A new window has a few disks to start from, unless you pass `--empty`. That's settled once, when the window is new, and at a later start `--empty` or its absence changes nothing. There are no accounts, so anyone who can reach the port can change any disk.
+There are no accounts, so anyone who can reach the port can change or remove any disk. Press Ctrl-C to stop the server.
 
-## Playing
+The window is saved in the folder `data`, or in the one that `--data` names. **Stop the server before you copy a backup over its folder,** or the data can be damaged.
 
-Connect with a client such as `nc 127.0.0.1 9000`. Pane c2 is black, because disks 1 and 2 are crossed polarizers. Put a third one between them:
+A new window has a few disks to start from, unless you pass `--empty`. That option changes nothing at a later start.
+
+| Exit code | What it means |
+|-|-|
+| 0 | The server was asked to stop, and did. |
+| 1 | It failed for a reason that isn't listed here, such as a port that's taken. |
+| 2 | An option is unknown or wrong. |
+| 3 | Another server is using the data folder. |
+| 4 | The saved data is damaged. |
+| Over 100 | It crashed, ran out of memory, or was stopped in the middle of a write. |
+
+## Meeting the first challenge
+
+Start a new server as above, and connect to it from another terminal, with a client such as `nc 127.0.0.1 9000`. The first challenge is to make pane c2 show black and then gray. It's black now, because disks 1 and 2 are crossed polarizers. Type these two lines, which put a turning polarizer between them, and follow the light through the pane:
 
     add polarizer c2 gear +1 before 2
     trace c2 at 3
 
+The server replies:
+
 ```
+You added #17 polarizer c2 angle 0 gear +1
 c2 at beat 3, from the sun to your eye
                           red            green          blue          looks
 sunlight                 100% mixed     100% mixed     100% mixed     white
@@ -27,11 +45,20 @@ sunlight                 100% mixed     100% mixed     100% mixed     white
 #2 polarizer at 90        13% line 90    13% line 90    13% line 90   gray
 ```
 
-In a few seconds, that meets the first challenge. A crystal meets the second:
+Within a few seconds, the pane has shown both colors, and everyone hears:
+
+```
+* Challenge 1 is met! c2 showed black > gray
+* Challenge 2: make d2 show black > blue
+```
+
+A crystal meets the second challenge. These lines add one, and let you watch it in color:
 
     add crystal 6 d2 gear +1 before 2
     color on
     watch
+
+## Playing
 
 | Command | What it does |
 |-|-|
@@ -47,7 +74,8 @@ In a few seconds, that meets the first challenge. A crystal meets the second:
 | `install`, `install anyway`, `discard` | Puts the draft in the window, or gives it up |
 | `challenge`, `hint` | Shows the colors to achieve, or some disks that can do it |
 | `color on`, `color off` | Paints the panes, on a terminal with 24-bit color |
-| `name ann`, `help`, `quit` | |
+| `name ann` | Sets what the others call you |
+| `help`, `quit` | Lists the commands, or disconnects you |
 
 Angles are in steps of 15 degrees. Gear `+2` turns a disk two steps at each beat, and `-1/3` turns it one step back every three beats. A crystal is from 1 to 12 thick, and a pane holds 8 layers.
 
@@ -86,65 +114,46 @@ Installing cuts a hole in each disk that lay over the pane, so the other panes k
 
 At a hole, a disk is absent: it does nothing to the light, and isn't one of the pane's 8 layers. `set 1 panes a1-f4` gives the disk that whole block, without holes, if it fits. Other settings and `move` keep its holes.
 
-## What's proved
+## What's proved, and what's only tested
+
+`stet prove --thorough` checks the proofs, and `stet test --thorough --scripts` runs the tests.
+
+### Proved
 
 **Light**
-- No layer adds any red, green or blue light, even by rounding, and less light never has a brighter shade. A crystal takes none away.
-- A pane's stack is just the disks that lie over it and have no hole there, in the window's order.
-- Two crossed polarizers with nothing between them in a pane let no light at all through it, and its color is black. That holds whatever else is in the stack, and whatever comes between them on other panes.
-- At each beat, a disk turns by its gear's whole steps or stays still, and an untouched window gives exactly the same light 288 beats later.
-
-These stop at the light, its shade and the name "black". Polarizers that were too dark would keep them too, so how much light a polarizer passes, and what players are shown, are only tested.
+- No layer adds any red, green or blue light, and a crystal takes none away.
+- A pane's stack is just the disks that lie over it with no hole there, in the window's order.
+- Two crossed polarizers with nothing between them make their pane black.
+- Disks turn in whole steps, and an untouched window gives exactly the same light 288 beats later.
 
 **Changes**
-- No pane has over eight layers, and no two disks have the same number. No saved change gives out a removed disk's number again.
-- Adding, setting, moving or removing a disk does what was asked to that disk, and leaves the others as they were, in the same order.
-- A restore adds the removed disk as it was, holes included, with the next number. It goes just after the nearest disk that was before it and is still there, or else first. Every other disk stays as it is, in the same order.
-- The window's rules only refuse an `add`, `set`, `move` or `remove` if it names a disk that isn't there, overfills a pane, moves a disk beside itself or gives a polarizer a thickness. They only refuse a restore if it overfills a pane. Either refusal leaves the window as it was.
-- Removing a disk and restoring it, with no change in between, always fits, and leaves every pane exactly the light that it had, at every beat.
-- A save that's refused or fails doesn't itself alter which disk a player can restore. That the rest of the command leaves it alone too is only tested.
-- A change is confirmed and announced only after a save has succeeded.
-
-Any change to the shared window, even a restore, can still be refused by the limit on changes or by a failed save. The proofs trust the storage library when it says that a save succeeded. It's only tested that a player's line leads to the right change, that this change is what's saved, and that `restore` is given the disk that they last removed. So is that changes are made one at a time, and that every player hears of them in that order.
+- No pane has over eight layers, no two disks share a number, and no saved change reuses one.
+- Adding, setting, moving, removing or restoring a disk does what was asked, and leaves the other disks as they were. The window only refuses one that names a missing disk, overfills a pane, moves a disk beside itself or gives a polarizer a thickness, and then nothing changes.
+- Removing a disk and at once restoring it always fits, and gives every pane its old light.
+- A change to the shared window is confirmed and announced only after the storage library says that it's saved. Nor does a command alter which of the window's disks you can restore, unless it's saved.
+- A slow save holds back no earlier reply.
 
 **Challenges**
-- The judge calls a challenge met exactly when it has seen the challenge's colors in order, with none of them out of turn. Other colors may come between. Until then, it forgets what it has seen if the pane's disks differ from one beat to the next.
-- The gears move on one beat at a time, and no pane's light jumps when the count goes from 287 back to 0.
-- Until the challenge is met, the judge sees its pane in the saved window once at each beat. No command can turn the gears or show the judge a color.
-- A challenge is saved as met only when the judge has passed it. The next in the series is posted only after that save, with no colors seen.
-- The server starts with the saved challenge, and with no colors seen.
-
-These say when a challenge may be passed. It's only tested that the judge's challenge is the one that players are shown, that a met challenge is then saved and announced, and that the gears turn once a second.
+- The judge passes a challenge exactly when it has seen its colors in order, with none out of turn.
+- Until then, the judge sees the saved pane once a beat, and starts over if its disks have changed. No command can turn the gears or show it a color.
+- A challenge is saved as met only if the judge passed it, and the next is posted only after that save.
 
 **Drafts**
-- While a player has a draft, none of their commands but `install` saves or announces a change.
-- Each drafted disk covers just the draft's pane, and a refused change leaves the draft as it was.
-- An install that's refused because its pane has changed leaves the window as it was.
-- `install` ends the draft if its save succeeds, and otherwise keeps it as it was.
-- A saved install of a draft that has recorded a removal leaves its player nothing to restore, and any other install leaves them what they had. No later change to a draft erases that record. That each successful `remove` makes it, and nothing else does, is only tested.
+- While you draft, no command of yours but `install` saves or announces anything.
+- A drafted disk covers just the draft's pane, and a refused change leaves the draft as it was.
+- `install` ends the draft just if it's saved. It then forgets your earlier removal just if the draft recorded one of its own.
 
-What an install does to the panes, which numbers it gives out, and when it's refused, are only tested.
+### Checked each time, as the server runs
+- A challenge's colors are played on a stack of disks before it's posted.
+- No save skips a challenge or goes back to one.
+- A window that's loaded, or has a draft installed, has no pane of over eight layers. The proof of that limit relies on this check.
 
-**Replies**
-- All that has been written to a player is sent before their next command runs, so a slow save holds back no earlier reply.
-
-**Checked at run time**
-- Before a challenge is posted, it's played on a stack of up to eight disks over its pane. It's proved that no challenge skips that check, and that the check passes only if the colors come in order within two cycles from beat 0.
-- Each save is checked not to skip a challenge or go back to one.
-- Each install is checked to leave no pane over eight layers, which is how it keeps that rule.
-- Each new challenge is checked to follow one that's met.
-- A window that's read from disk is checked for its eight layers and its disks' numbers.
-
-**Only tested,** besides what's named above:
-- The light follows real optics, against Jones calculus in floats, and the other colors have the right names.
-- A challenge is always found, and its recipe meets it from any beat. The first 300 challenges, and a few later ones, are pinned, so an edit can't change what their saved numbers mean unnoticed.
-- A confirmed `add`, `set`, `move` or `remove` survives failures and a power cut, also when six players act at once. So do a met challenge and the retired disk numbers.
-- A confirmed `restore` survives failures and a power cut, and trying again after a failure makes no second copy. When players race to remove a disk, only the one who did can restore it.
-- Nothing done in a draft changes the window, the challenge or what others see.
-- An install gives its pane exactly the draft's disks, and leaves every other pane's as they were.
-- An install is whole or not made at all, through races, failures and a power cut, and without `anyway` doesn't replace a stack that has changed.
-- A shutdown answers each change that's under way, truthfully.
-- A restart keeps the window's disks, even if that's none, with or without `--empty`.
-- A data folder in the first saved layout still loads.
-- A script runs the built server with every pane full and 300 watchers, who then all draft one pane. A hundred of them race to install it.
-- Another script fills the hall. Everyone in it keeps their place, whatever they have typed, and a newcomer only gets one that someone has left.
+### Only tested
+- The light follows real optics, its colors have the right names, and players are shown it correctly.
+- A player's line leads to the right change, that change is what's saved, and `restore` is given the disk that they last removed.
+- A confirmed change or a met challenge survives failures, races and power cuts. A shutdown truthfully answers each change that's under way, and an older data folder still loads.
+- Everyone hears of changes in the order that they were made.
+- The gears turn once a second. A challenge is always found, is the one that players are shown, and is announced once it's met. Its number keeps its meaning.
+- Nothing in a draft changes what others see.
+- An install is whole or not made, gives its pane exactly the draft's disks, and leaves the other panes as they were. Without `anyway`, it never replaces a stack that has changed.
+- The built server copes with a full window and 300 players, and a full hall costs nobody their place.

@@ -24,6 +24,31 @@ test "a newcomer who follows the help meets the first challenge" {
   })
 }
 
+test "the example in README.md runs as shown, whenever it's typed" {
+  delay = 1s * each(0..12)
+  with_server(:first_disks, () => {
+    wait(delay)
+    expect send("ann", "add polarizer c2 gear +1 before 2\ntrace c2 at 3") == """
+      You added #17 polarizer c2 angle 0 gear +1
+      c2 at beat 3, from the sun to your eye
+                                red            green          blue          looks
+      sunlight                 100% mixed     100% mixed     100% mixed     white
+      #1 polarizer at 0         50% line 0     50% line 0     50% line 0    white
+      #17 polarizer at 45       25% line 45    25% line 45    25% line 45   gray
+      #2 polarizer at 90        13% line 90    13% line 90    13% line 90   gray
+
+      """
+
+    wait(8s)
+    expect receive("ann")
+      == "* Challenge 1 is met! c2 showed black > gray\n* Challenge 2: make d2 show black > blue\n"
+
+    _ = send("ann", "add crystal 6 d2 gear +1 before 2")
+    wait(8s)
+    expect receive("ann").starts_with("* Challenge 2 is met!")
+  })
+}
+
 test "everyone hears when a challenge is met, and it stays met after a power failure" {
   with_server(:empty, () => {
     expect send("bob", "challenge").starts_with("Challenge 1: make c2 show black > gray\n")
