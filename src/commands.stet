@@ -32,6 +32,11 @@ pub fn run(edit player: Player, command: Command) -> Text {
     saved_state.Database.change never called and stage.announce never called
   }
 
+  // A player reads that their change to the shared window is made just if it has been saved.
+  claim if command is :add(_, _) | :set(_, _) | :move(_, _) | :remove(_) | :restore | :install(_) {
+    result.starts_with("You ") == (saved_state.Database.change returned _)
+  }
+
   // No command alters which of the window's disks a player can restore, unless its change is saved.
   claim saved_state.Database.change returned _
     or identical(player.last_removal, old player.last_removal)
@@ -239,9 +244,6 @@ fn save_and_announce<T: Copy + Owned>(
 const check_disks = "Check with `disks`, and again if the server restarts."
 
 fn reply_to<T>(outcome: Outcome<T>, if_in_doubt: Str = check_disks) -> Text {
-  // Only a change that's saved is confirmed to its author.
-  claim result.starts_with("You ") == (outcome is :saved(_, _))
-
   match outcome {
     :saved(_, deed) => "You {deed}\n"
     :refused(refusal) => "Sorry: {explain(refusal)}\n"
